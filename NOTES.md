@@ -16,3 +16,6 @@
 
 ## Other rules
 - The caller says which lists are optional by passing them apart from the required ones, so a set's required members never have to be unwrapped.
+- Times are Ints in any one unit. They may be negative or repeat, and items with the same time are separate items.
+- A set whose spread equals the allowed spread is allowed.
+- An unsorted list, a negative spread and a call with no required list are refused. An empty list is accepted.

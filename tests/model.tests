@@ -1,0 +1,51 @@
+// Small inputs, and slow searches that say what's right for them. They're written from the spec,
+// and call nothing of the package's.
+
+// With so few times, items often tie or compete for a partner.
+pub type Time = Int where 0 <= it <= 15
+pub type Spread = Int where 0 <= it <= 16
+pub type Times = List<Time> where it.size <= 6
+pub type RequiredLists = List<Times> where 1 <= it.size <= 3
+
+pub fn in_order(lists: [Times]) -> List<List<Int>> {
+  lists.map(times => times.map(time => Int(time)).sorted())
+}
+
+pub fn times_at(lists: [List<Int>], picks: [Size]) -> List<Int> {
+  List.filled_by(lists.size, list => lists[list][picks[list]])
+}
+
+pub fn spread_of(times: [Int]) -> Int {
+  sorted = times.sorted()
+  sorted[sorted.size - 1] - sorted[0]
+}
+
+pub fn is_before(first: [Size], second: [Size]) -> Bool {
+  every list in 0..first.size { first[list] < second[list] }
+}
+
+// Every choice of one item from each list that's within the spread, in dictionary order.
+pub fn possible_sets(lists: [List<Int>], max_spread: Int) -> List<List<Size>> {
+  var choices: List<List<Size>> = [[]]
+  for times in lists {
+    choices =
+      choices.flat_map(choice => List.filled_by(times.size, index => choice + [Size(index)]))
+  }
+
+  choices.filter(choice => spread_of(times_at(lists, choice)) <= max_spread)
+}
+
+// The longest run of choices in which each is wholly before the next. They're in dictionary order.
+pub fn longest_chain(choices: [List<Size>]) -> Int {
+  var ending_at = List<Int>()
+  for at, choice in choices {
+    var longest = 1
+    for earlier in 0..at {
+      if is_before(choices[earlier], choice) { longest = max(longest, ending_at[earlier] + 1) }
+    }
+
+    ending_at.push(longest)
+  }
+
+  ending_at.max() else 0
+}

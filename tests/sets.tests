@@ -1,0 +1,63 @@
+import timesets { TimeSet, form_sets }
+import ./model { RequiredLists, Spread }
+
+fn members(required: [List<Int>], max_spread: Int) -> List<List<Size>> {
+  form_sets(required, max_spread).sets.map(set => set.required)
+}
+
+test "a set has one item from each list, and reports its spread" {
+  expect form_sets([[0, 50, 100], [2, 99], [-1, 103]], 5).sets == [
+    TimeSet { required: [0, 0, 0], earliest: -1, spread: 3 },
+    TimeSet { required: [2, 1, 1], earliest: 99, spread: 4 },
+  ]
+}
+
+test "a set may be exactly as wide as allowed" {
+  expect members([[0], [5]], 5) == [[0, 0]]
+  expect members([[0], [6]], 5) == []
+}
+
+test "the spread is of the whole set, and not the distance from one list" {
+  expect members([[5], [0], [10]], 5) == []
+}
+
+test "two loose sets are better than one exact one" {
+  expect members([[0, 5], [5, 10]], 5) == [[0, 0], [1, 1]]
+}
+
+test "items with the same time are separate items" {
+  expect members([[7, 7], [7, 7]], 0) == [[0, 0], [1, 1]]
+}
+
+test "a single list gives a set for each item" { expect members([[1, 1, 9]], 0) == [[0], [1], [2]] }
+
+test "an empty list gives no sets" { expect members([[1, 2], []], 100) == [] }
+
+test "times can be as far apart as Ints allow" {
+  (low, high) = (Int.min_value(), Int.max_value())
+  expect members([[low], [high]], high) == []
+  expect members([[low], [0]], high) == []
+  expect form_sets([[low], [-1]], high).sets[0].spread == high
+}
+
+test "bad input is refused" {
+  expect form_sets([], 1) fails :no_required_list
+  expect form_sets([[1]], -1) fails :negative_spread
+  expect form_sets([[], [1, 3, 2]], 1) fails :unsorted(1, 2)
+}
+
+test "the sets keep the rules, and no search finds more" (
+  lists: RequiredLists,
+  max_spread: Spread,
+) {
+  required = model.in_order(lists)
+  possible = model.possible_sets(required, max_spread)
+  sets = form_sets(required, max_spread).sets
+  expect sets.size == model.longest_chain(possible)
+  for at, set in sets {
+    times = model.times_at(required, set.required)
+    expect possible.has(set.required)
+    expect set.earliest == times.min() and set.spread == model.spread_of(times)
+    expect at == 0 or model.is_before(sets[at - 1].required, set.required)
+  }
+}
