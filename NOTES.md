@@ -19,3 +19,4 @@
 - Times are Ints in any one unit. They may be negative or repeat, and items with the same time are separate items.
 - A set whose spread equals the allowed spread is allowed.
 - An unsorted list, a negative spread and a call with no required list are refused. An empty list is accepted.
+- Of equally tight choices for a set, the latest is taken.

@@ -7,6 +7,7 @@ pub module
 
 import ./matching/earliest { earliest_sets }
 import ./matching/picks { span_of }
+import ./matching/tighten { tightened }
 
 // The items that were matched for one moment.
 pub data TimeSet {
@@ -41,7 +42,7 @@ InputError is Shown {
 }
 
 // Forms as many sets as possible that have one item from each list, and whose earliest and latest
-// members are at most `max_spread` apart.
+// members are at most `max_spread` apart. Each is as tight as the sets beside it allow.
 pub fn form_sets(required: [List<Int>], max_spread: Int) -> Matching fails InputError {
   if required.is_empty() { fail :no_required_list }
   if max_spread < 0 { fail :negative_spread }
@@ -49,7 +50,7 @@ pub fn form_sets(required: [List<Int>], max_spread: Int) -> Matching fails Input
     if first_out_of_order(times) is some(index) { fail :unsorted(list, index) }
   }
 
-  sets = earliest_sets(required, max_spread).map(picks => {
+  sets = tightened(required, earliest_sets(required, max_spread)).map(picks => {
     span = span_of(required, picks)
     TimeSet { required: picks, earliest: span.earliest, spread: Int(span.spread()) }
   })

@@ -61,3 +61,39 @@ test "the sets keep the rules, and no search finds more" (
     expect at == 0 or model.is_before(sets[at - 1].required, set.required)
   }
 }
+
+test "a set takes the closest item of a faster list" {
+  expect members([[0, 10, 20, 30, 40], [21]], 100) == [[2, 0]]
+}
+
+test "a set moves into the room that the next one leaves" {
+  expect members([[0, 10, 20, 30], [11, 21, 31]], 15) == [[1, 0], [2, 1], [3, 2]]
+}
+
+test "tightening can replace every member but one" {
+  expect members([[0, 9], [1, 11], [10]], 10) == [[1, 1, 0]]
+}
+
+test "of equally tight choices, the latest is taken" {
+  expect members([[0, 10], [5]], 5) == [[1, 0]]
+}
+
+test "tightening passes over choices whose spread doesn't fit in an Int" {
+  (low, high) = (Int.min_value(), Int.max_value())
+  expect members([[low, high], [low + 1]], high) == [[0, 0]]
+}
+
+test "no choice between a set's neighbors is tighter" (lists: RequiredLists, max_spread: Spread) {
+  required = model.in_order(lists)
+  possible = model.possible_sets(required, max_spread)
+  sets = form_sets(required, max_spread).sets
+  for at, set in sets {
+    for choice in possible {
+      if at > 0 and not model.is_before(sets[at - 1].required, choice) { continue }
+      if at + 1 < sets.size and not model.is_before(choice, sets[at + 1].required) { continue }
+      spread = model.spread_of(model.times_at(required, choice))
+      expect spread >= set.spread
+      if spread == set.spread { expect choice <= set.required }
+    }
+  }
+}
