@@ -20,3 +20,5 @@
 - A set whose spread equals the allowed spread is allowed.
 - An unsorted list, a negative spread and a call with no required list are refused. An empty list is accepted.
 - Of equally tight choices for a set, the latest is taken.
+- Optional lists have no say in which required items are matched.
+- Each optional list is attached to as many sets as the lists before it leave room for. Only then is each of its items brought as close to a set's middle as its neighbors allow.

@@ -5,6 +5,7 @@
 
 pub module
 
+import ./matching/attach { attachments, widened }
 import ./matching/earliest { earliest_sets }
 import ./matching/picks { span_of }
 import ./matching/tighten { tightened }
@@ -13,7 +14,9 @@ import ./matching/tighten { tightened }
 pub data TimeSet {
   // For each required list, the index of this set's item in it.
   required: List<Size>,
-  // The time of the earliest member.
+  // The same for each optional list, or none if this set has no item from it.
+  optional: List<Size?>,
+  // The time of the earliest member, whether it's required or optional.
   earliest: Int,
   // How much later than that the latest member is.
   spread: Int,
@@ -24,38 +27,71 @@ pub data Matching {
   sets: List<TimeSet>,
 }
 
+// A list, by its position among the required lists or the optional ones.
+pub type ListId = required(Size) | optional(Size)
+
+ListId is Shown {
+  fn text(self) -> Text {
+    match self {
+      :required(list) => "required list {list}"
+      :optional(list) => "optional list {list}"
+    }
+  }
+}
+
 pub type InputError =
   | no_required_list
   | negative_spread
   // The item at this index is earlier than the one before it.
-  | unsorted(list: Size, index: Size)
+  | unsorted(list: ListId, index: Size)
 
 InputError is Shown {
   fn text(self) -> Text {
     match self {
       :no_required_list => "at least one list has to be required"
       :negative_spread => "the allowed spread can't be negative"
-      :unsorted(list, index) =>
-        "item {index} of required list {list} is earlier than the one before it"
+      :unsorted(list, index) => "item {index} of {list} is earlier than the one before it"
     }
   }
 }
 
-// Forms as many sets as possible that have one item from each list, and whose earliest and latest
-// members are at most `max_spread` apart. Each is as tight as the sets beside it allow.
-pub fn form_sets(required: [List<Int>], max_spread: Int) -> Matching fails InputError {
-  if required.is_empty() { fail :no_required_list }
-  if max_spread < 0 { fail :negative_spread }
-  for list, times in required {
-    if first_out_of_order(times) is some(index) { fail :unsorted(list, index) }
+// Forms as many sets as possible that have one item from each required list, and whose earliest and
+// latest members are at most `max_spread` apart. Each is as tight as the sets beside it allow.
+//
+// Items of the optional lists are then attached where they fit within that spread. The lists take
+// turns in the order given, so put the one that matters most first.
+pub fn form_sets(required: [List<Int>], max_spread: Int, optional: [List<Int>] = []) -> Matching
+    fails InputError {
+  check_input(required, max_spread, optional)
+
+  picks = tightened(required, earliest_sets(required, max_spread))
+  var spans = picks.map(set => span_of(required, set)), attached = List<List<Size?>>()
+  for times in optional {
+    items = attachments(spans, times, max_spread)
+    spans = widened(spans, times, items)
+    attached.push(items)
   }
 
-  sets = tightened(required, earliest_sets(required, max_spread)).map(picks => {
-    span = span_of(required, picks)
-    TimeSet { required: picks, earliest: span.earliest, spread: Int(span.spread()) }
+  sets = List.filled_by(picks.size, at => TimeSet {
+    required: picks[at],
+    optional: attached.map(items => items[at]),
+    earliest: spans[at].earliest,
+    spread: Int(spans[at].spread()),
   })
 
   Matching { sets }
+}
+
+fn check_input(required: [List<Int>], max_spread: Int, optional: [List<Int>]) fails InputError {
+  if required.is_empty() { fail :no_required_list }
+  if max_spread < 0 { fail :negative_spread }
+  for list, times in required {
+    if first_out_of_order(times) is some(index) { fail :unsorted(:required(list), index) }
+  }
+
+  for list, times in optional {
+    if first_out_of_order(times) is some(index) { fail :unsorted(:optional(list), index) }
+  }
 }
 
 fn first_out_of_order(times: [Int]) -> Size? {

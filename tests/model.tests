@@ -6,6 +6,7 @@ pub type Time = Int where 0 <= it <= 15
 pub type Spread = Int where 0 <= it <= 16
 pub type Times = List<Time> where it.size <= 6
 pub type RequiredLists = List<Times> where 1 <= it.size <= 3
+pub type OptionalLists = List<Times> where it.size <= 3
 
 pub fn in_order(lists: [Times]) -> List<List<Int>> {
   lists.map(times => times.map(time => Int(time)).sorted())
@@ -35,6 +36,13 @@ pub fn possible_sets(lists: [List<Int>], max_spread: Int) -> List<List<Size>> {
   choices.filter(choice => spread_of(times_at(lists, choice)) <= max_spread)
 }
 
+// The choices that could replace `chain[at]` without moving the ones beside it.
+pub fn between_neighbors(choices: [List<Size>], chain: [List<Size>], at: Size) -> List<List<Size>> {
+  choices
+    .filter(choice => at == 0 or is_before(chain[at - 1], choice))
+    .filter(choice => at + 1 == chain.size or is_before(choice, chain[at + 1]))
+}
+
 // The longest run of choices in which each is wholly before the next. They're in dictionary order.
 pub fn longest_chain(choices: [List<Size>]) -> Int {
   var ending_at = List<Int>()
@@ -48,4 +56,17 @@ pub fn longest_chain(choices: [List<Size>]) -> Int {
   }
 
   ending_at.max() else 0
+}
+
+// Every list of up to `size` times below `limit` that's in order.
+pub fn all_lists(size: Int, limit: Int) -> List<List<Int>> {
+  var lists: List<List<Int>> = [[]]
+  for _ in 0..size {
+    longer = lists.flat_map(times => List.filled_by(limit, time => times + [time]))
+    for times in longer {
+      if times.is_sorted() { _ = lists.push_unique(times) }
+    }
+  }
+
+  lists
 }

@@ -7,8 +7,8 @@ fn members(required: [List<Int>], max_spread: Int) -> List<List<Size>> {
 
 test "a set has one item from each list, and reports its spread" {
   expect form_sets([[0, 50, 100], [2, 99], [-1, 103]], 5).sets == [
-    TimeSet { required: [0, 0, 0], earliest: -1, spread: 3 },
-    TimeSet { required: [2, 1, 1], earliest: 99, spread: 4 },
+    TimeSet { required: [0, 0, 0], optional: [], earliest: -1, spread: 3 },
+    TimeSet { required: [2, 1, 1], optional: [], earliest: 99, spread: 4 },
   ]
 }
 
@@ -43,7 +43,8 @@ test "times can be as far apart as Ints allow" {
 test "bad input is refused" {
   expect form_sets([], 1) fails :no_required_list
   expect form_sets([[1]], -1) fails :negative_spread
-  expect form_sets([[], [1, 3, 2]], 1) fails :unsorted(1, 2)
+  expect form_sets([[], [1, 3, 2]], 1) fails :unsorted(:required(1), 2)
+  expect form_sets([[1]], 1, optional: [[2, 1]]) fails :unsorted(:optional(0), 1)
 }
 
 test "the sets keep the rules, and no search finds more" (
@@ -88,9 +89,7 @@ test "no choice between a set's neighbors is tighter" (lists: RequiredLists, max
   possible = model.possible_sets(required, max_spread)
   sets = form_sets(required, max_spread).sets
   for at, set in sets {
-    for choice in possible {
-      if at > 0 and not model.is_before(sets[at - 1].required, choice) { continue }
-      if at + 1 < sets.size and not model.is_before(choice, sets[at + 1].required) { continue }
+    for choice in model.between_neighbors(possible, sets.map(each => each.required), at) {
       spread = model.spread_of(model.times_at(required, choice))
       expect spread >= set.spread
       if spread == set.spread { expect choice <= set.required }
