@@ -22,3 +22,4 @@
 - Of equally tight choices for a set, the latest is taken.
 - Optional lists have no say in which required items are matched.
 - Each optional list is attached to as many sets as the lists before it leave room for. Only then is each of its items brought as close to a set's middle as its neighbors allow.
+- If several required lists could be named in an item's reason, the first is.

@@ -7,7 +7,9 @@ pub module
 
 import ./matching/attach { attachments, widened }
 import ./matching/earliest { earliest_sets }
-import ./matching/picks { span_of }
+import ./matching/leftovers { optional_leftovers, required_leftovers }
+import ./matching/picks { Picks, span_of }
+import ./matching/span { Span }
 import ./matching/tighten { tightened }
 
 // The items that were matched for one moment.
@@ -25,6 +27,40 @@ pub data TimeSet {
 pub data Matching {
   // In the order that their items have in the lists.
   sets: List<TimeSet>,
+  // Every item that's in no set, list by list, with the required lists first.
+  leftovers: List<Leftover>,
+}
+
+pub data Leftover { list: ListId, index: Size, time: Int, reason: Reason }
+
+// Why an item is in no set. The first three are for required items and the rest for optional ones,
+// and an item gets the first that applies. Two items are in reach of each other if they're within
+// the allowed spread.
+pub type Reason =
+  // This required list has no item in reach.
+  | no_partner(list: Size)
+  // This required list has items in reach, but they're all in sets.
+  | partners_taken(list: Size)
+  // Every required list has an unused item in reach, but no choice of those fits in one set.
+  | partners_too_far_apart
+  // No set has all of its required members in reach.
+  | no_set_in_reach
+  // Each set that does has another item from this list.
+  | sets_already_served
+  // Each such set with no item from this list has an optional member that's out of reach.
+  | crowded_out
+
+Reason is Shown {
+  fn text(self) -> Text {
+    match self {
+      :no_partner(list) => "required list {list} has no item in reach"
+      :partners_taken(list) => "required list {list}'s items in reach are in other sets"
+      :partners_too_far_apart => "the unused items in reach are too far from each other"
+      :no_set_in_reach => "no set is in reach"
+      :sets_already_served => "the sets in reach have other items from this list"
+      :crowded_out => "it doesn't fit with another optional list's item"
+    }
+  }
 }
 
 // A list, by its position among the required lists or the optional ones.
@@ -65,21 +101,32 @@ pub fn form_sets(required: [List<Int>], max_spread: Int, optional: [List<Int>] =
   check_input(required, max_spread, optional)
 
   picks = tightened(required, earliest_sets(required, max_spread))
-  var spans = picks.map(set => span_of(required, set)), attached = List<List<Size?>>()
+  spans = picks.map(set => span_of(required, set))
+  sets = with_optional_items(picks, spans, optional, max_spread)
+  leftovers = required_leftovers(required, sets, max_spread)
+    + optional_leftovers(optional, sets, spans, max_spread)
+  Matching { sets, leftovers }
+}
+
+fn with_optional_items(
+  picks: [Picks],
+  required_spans: [Span],
+  optional: [List<Int>],
+  max_spread: Int,
+) -> List<TimeSet> {
+  var spans = copy required_spans, attached = List<List<Size?>>()
   for times in optional {
     items = attachments(spans, times, max_spread)
     spans = widened(spans, times, items)
     attached.push(items)
   }
 
-  sets = List.filled_by(picks.size, at => TimeSet {
+  List.filled_by(picks.size, at => TimeSet {
     required: picks[at],
     optional: attached.map(items => items[at]),
     earliest: spans[at].earliest,
     spread: Int(spans[at].spread()),
   })
-
-  Matching { sets }
 }
 
 fn check_input(required: [List<Int>], max_spread: Int, optional: [List<Int>]) fails InputError {

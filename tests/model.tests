@@ -70,3 +70,17 @@ pub fn all_lists(size: Int, limit: Int) -> List<List<Int>> {
 
   lists
 }
+
+// The times of each list's items that are in none of the sets.
+pub fn spare_times(lists: [List<Int>], sets: [List<Size>]) -> List<List<Int>> {
+  var spare = copy lists
+  for set in reverse sets {
+    for list, index in set { _ = spare[list].remove(index) }
+  }
+
+  spare
+}
+
+pub fn reaches(times: [Int], time: Int, max_spread: Int) -> Bool {
+  times.any(other => (other - time).abs() <= max_spread)
+}
