@@ -7,7 +7,8 @@ pub module
 
 import ./matching/attach { attachments, widened }
 import ./matching/earliest { earliest_sets }
-import ./matching/leftovers { optional_leftovers, required_leftovers }
+import ./matching/holdups { count_holdups, worst_list }
+import ./matching/leftovers { optional_leftovers, required_leftovers, spare_times }
 import ./matching/picks { Picks, span_of }
 import ./matching/span { Span }
 import ./matching/tighten { tightened }
@@ -29,6 +30,11 @@ pub data Matching {
   sets: List<TimeSet>,
   // Every item that's in no set, list by list, with the required lists first.
   leftovers: List<Leftover>,
+  // For each required list, how many unused required items it held up, by having no unused item of
+  // its own within the allowed spread. Several lists can hold up one item.
+  holdups: List<Int>,
+  // The required list with the most holdups, or none if there were none. The first wins a tie.
+  bottleneck: Size?,
 }
 
 pub data Leftover { list: ListId, index: Size, time: Int, reason: Reason }
@@ -103,9 +109,12 @@ pub fn form_sets(required: [List<Int>], max_spread: Int, optional: [List<Int>] =
   picks = tightened(required, earliest_sets(required, max_spread))
   spans = picks.map(set => span_of(required, set))
   sets = with_optional_items(picks, spans, optional, max_spread)
-  leftovers = required_leftovers(required, sets, max_spread)
+
+  spare = spare_times(required, sets)
+  leftovers = required_leftovers(required, sets, spare, max_spread)
     + optional_leftovers(optional, sets, spans, max_spread)
-  Matching { sets, leftovers }
+  holdups = count_holdups(spare, max_spread)
+  Matching { sets, leftovers, holdups, bottleneck: worst_list(holdups) }
 }
 
 fn with_optional_items(

@@ -23,14 +23,18 @@ fn unused(used: [Size?], size: Size) -> List<Size> {
 }
 
 // Returns the times of each required list's items that are in no set.
-fn spare_times(lists: [List<Int>], sets: [TimeSet]) -> List<List<Int>> {
+pub fn spare_times(lists: [List<Int>], sets: [TimeSet]) -> List<List<Int>> {
   List.filled_by(lists.size, list => {
     unused_required(sets, list, lists[list].size).map(index => lists[list][index])
   })
 }
 
-pub fn required_leftovers(lists: [List<Int>], sets: [TimeSet], max_spread: Int) -> List<Leftover> {
-  spare = spare_times(lists, sets)
+pub fn required_leftovers(
+  lists: [List<Int>],
+  sets: [TimeSet],
+  spare: [List<Int>],
+  max_spread: Int,
+) -> List<Leftover> {
   var leftovers = List<Leftover>()
   for list, times in lists {
     for index in unused_required(sets, list, times.size) {
@@ -95,7 +99,7 @@ fn first_out_of_reach(lists: [List<Int>], time: Int, max_spread: Int) -> Size? {
   none
 }
 
-fn has_item_in_reach(times: [Int], time: Int, max_spread: Int) -> Bool {
+pub fn has_item_in_reach(times: [Int], time: Int, max_spread: Int) -> Bool {
   at = times.partition_point(other => i128(time) - other > max_spread)
   at < times.size and i128(times[at]) - time <= max_spread
 }
