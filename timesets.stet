@@ -12,6 +12,7 @@ import ./matching/leftovers { optional_leftovers, required_leftovers, spare_time
 import ./matching/picks { Picks, span_of }
 import ./matching/span { Span }
 import ./matching/tighten { tightened }
+import ./rules { all_ascending, are_tight, are_valid, is_ascending, is_most_possible }
 
 // The items that were matched for one moment.
 pub data TimeSet {
@@ -104,9 +105,23 @@ InputError is Shown {
 // turns in the order given, so put the one that matters most first.
 pub fn form_sets(required: [List<Int>], max_spread: Int, optional: [List<Int>] = []) -> Matching
     fails InputError {
+  // Only bad input is refused.
+  claim succeeds == is_acceptable(required, max_spread, optional)
+
+  // Each set has an item from each required list, and those are within the spread and move forward.
+  claim if succeeds {
+    are_valid(required, required_members(result.sets), max_spread)
+  }
+
+  // Nothing that keeps those rules has more sets.
+  claim if succeeds { is_most_possible(required, result.sets.size, max_spread) }
+
+  // No set's required members could be tighter, unless a set beside it moved.
+  claim if succeeds { are_tight(required, required_members(result.sets)) }
+
   check_input(required, max_spread, optional)
 
-  picks = tightened(required, earliest_sets(required, max_spread))
+  picks = tightened(required, earliest_sets(required, max_spread), proof_only(max_spread))
   spans = picks.map(set => span_of(required, set))
   sets = with_optional_items(picks, spans, optional, max_spread)
 
@@ -123,6 +138,8 @@ fn with_optional_items(
   optional: [List<Int>],
   max_spread: Int,
 ) -> List<TimeSet> {
+  claim required_members(result) == picks
+
   var spans = copy required_spans, attached = List<List<Size?>>()
   for times in optional {
     items = attachments(spans, times, max_spread)
@@ -138,7 +155,13 @@ fn with_optional_items(
   })
 }
 
+spec fn is_acceptable(required: [List<Int>], max_spread: Int, optional: [List<Int>]) -> Bool {
+  required.size > 0 and max_spread >= 0 and all_ascending(required) and all_ascending(optional)
+}
+
 fn check_input(required: [List<Int>], max_spread: Int, optional: [List<Int>]) fails InputError {
+  claim succeeds == is_acceptable(required, max_spread, optional)
+
   if required.is_empty() { fail :no_required_list }
   if max_spread < 0 { fail :negative_spread }
   for list, times in required {
@@ -151,9 +174,13 @@ fn check_input(required: [List<Int>], max_spread: Int, optional: [List<Int>]) fa
 }
 
 fn first_out_of_order(times: [Int]) -> Size? {
+  claim (result is none) == is_ascending(times)
+
   for index in 1..times.size {
     if times[index] < times[index - 1] { return index }
   }
 
   none
 }
+
+pub spec fn required_members(sets: [TimeSet]) -> [Picks] { sets.map(set => set.required) }

@@ -1,5 +1,6 @@
 // One item from each required list, whether or not they're close enough to be a set.
 
+import ../rules { has_one_from_each }
 import ./span { Span }
 
 // `picks[list]` is an index into `lists[list]`.
@@ -7,6 +8,10 @@ pub type Picks = List<Size>
 
 // Returns the list whose picked item is the earliest.
 pub fn earliest_list(lists: [List<Int>], picks: [Size]) -> Size {
+  proved require lists.size > 0 and has_one_from_each(lists, picks)
+  claim result < lists.size
+  claim every list in 0..lists.size { lists[result][picks[result]] <= lists[list][picks[list]] }
+
   var found: Size = 0
   for list in 1..lists.size {
     if lists[list][picks[list]] < lists[found][picks[found]] { found = list }
@@ -16,6 +21,9 @@ pub fn earliest_list(lists: [List<Int>], picks: [Size]) -> Size {
 }
 
 pub fn span_of(lists: [List<Int>], picks: [Size]) -> Span {
+  proved require lists.size > 0 and has_one_from_each(lists, picks)
+  claim is_span_of(lists, picks, result)
+
   var earliest = lists[0][picks[0]], latest = earliest
   for list in 1..lists.size {
     time = lists[list][picks[list]]
@@ -24,4 +32,11 @@ pub fn span_of(lists: [List<Int>], picks: [Size]) -> Span {
   }
 
   Span { earliest, latest }
+}
+
+pub spec fn is_span_of(lists: [List<Int>], picks: [Size], span: Span) -> Bool {
+  has_one_from_each(lists, picks)
+    and (every list in 0..lists.size { span.earliest <= lists[list][picks[list]] <= span.latest })
+    and (any list in 0..lists.size { lists[list][picks[list]] == span.earliest })
+    and (any list in 0..lists.size { lists[list][picks[list]] == span.latest })
 }

@@ -1,0 +1,71 @@
+// The terms that the package's claims are written in. They're never compiled, and call none of the
+// code that they judge.
+
+import ./matching/picks { Picks }
+
+pub spec fn is_ascending(times: [Int]) -> Bool {
+  every later in 0..times.size {
+    every earlier in 0..later { times[earlier] <= times[later] }
+  }
+}
+
+pub spec fn all_ascending(lists: [List<Int>]) -> Bool {
+  every list in 0..lists.size { is_ascending(lists[list]) }
+}
+
+pub spec fn has_one_from_each(lists: [List<Int>], picks: [Size]) -> Bool {
+  picks.size == lists.size and every list in 0..lists.size { picks[list] < lists[list].size }
+}
+
+// There's one item from each list, and no two of them are more than `spread` apart.
+pub spec fn fits(lists: [List<Int>], picks: [Size], spread: Int) -> Bool {
+  has_one_from_each(lists, picks) and every a in 0..lists.size {
+    every b in 0..lists.size { lists[a][picks[a]] - lists[b][picks[b]] <= spread }
+  }
+}
+
+pub spec fn is_before(first: [Size], second: [Size]) -> Bool {
+  first.size == second.size and every list in 0..first.size { first[list] < second[list] }
+}
+
+pub spec fn is_at_or_before(first: [Size], second: [Size]) -> Bool {
+  first.size == second.size and every list in 0..first.size { first[list] <= second[list] }
+}
+
+// Each set fits, and is after the one before it in every list.
+pub spec fn are_valid(lists: [List<Int>], sets: [Picks], max_spread: Int) -> Bool {
+  (every at in 0..sets.size { fits(lists, sets[at], max_spread) })
+    and every at in 1..sets.size { is_before(sets[at - 1], sets[at]) }
+}
+
+// Whether these picks could come next after the first `count` sets.
+pub spec fn follows(sets: [Picks], count: Int, picks: [Size]) -> Bool {
+  count == 0 or (0 < count <= sets.size and is_before(sets[count - 1], picks))
+}
+
+// There's no valid way to form more than `count` sets.
+pub spec fn is_most_possible(lists: [List<Int>], count: Int, max_spread: Int) -> Bool {
+  every rival: List<Picks> {
+    if are_valid(lists, rival, max_spread) { rival.size <= count }
+  }
+}
+
+// Any spread that `other` fits in, `picks` fits in too.
+pub spec fn is_no_wider(lists: [List<Int>], picks: [Size], other: [Size]) -> Bool {
+  every spread: Int {
+    if fits(lists, other, spread) { fits(lists, picks, spread) }
+  }
+}
+
+// Whether these picks could replace `sets[at]` without moving the sets beside it.
+pub spec fn is_between_neighbors(sets: [Picks], at: Int, picks: [Size]) -> Bool {
+  follows(sets, at, picks) and (at + 1 >= sets.size or is_before(picks, sets[at + 1]))
+}
+
+pub spec fn are_tight(lists: [List<Int>], sets: [Picks]) -> Bool {
+  every at in 0..sets.size {
+    every other: Picks {
+      if is_between_neighbors(sets, at, other) { is_no_wider(lists, sets[at], other) }
+    }
+  }
+}
