@@ -2,6 +2,7 @@
 // code that they judge.
 
 import ./matching/picks { Picks }
+import ./timesets { TimeSet }
 
 pub spec fn is_ascending(times: [Int]) -> Bool {
   every later in 0..times.size {
@@ -67,5 +68,55 @@ pub spec fn are_tight(lists: [List<Int>], sets: [Picks]) -> Bool {
     every other: Picks {
       if is_between_neighbors(sets, at, other) { is_no_wider(lists, sets[at], other) }
     }
+  }
+}
+
+// Given each set's item from one list, if it has one: a later set has a later item.
+pub spec fn moves_forward(items: [Size?]) -> Bool {
+  every later in 0..items.size {
+    every earlier in 0..later {
+      if items[earlier] is some(first) and items[later] is some(second) { first < second }
+    }
+  }
+}
+
+pub spec fn required_members(sets: [TimeSet]) -> [Picks] { sets.map(set => set.required) }
+
+pub spec fn required_column(sets: [TimeSet], list: Int) -> [Size?] {
+  sets.map(set => set.required.get(list))
+}
+
+pub spec fn optional_column(sets: [TimeSet], list: Int) -> [Size?] {
+  sets.map(set => if 0 <= list < set.optional.size { set.optional[list] } else { none })
+}
+
+// The set's members exist, and run from `earliest` to exactly `spread` later.
+pub spec fn is_measured(required: [List<Int>], optional: [List<Int>], set: TimeSet) -> Bool {
+  latest = set.earliest + set.spread
+  has_one_from_each(required, set.required)
+    and (every list in 0..required.size {
+      set.earliest <= required[list][set.required[list]] <= latest
+    })
+    and are_within(optional, set.optional, set.earliest, latest)
+    and (has_pick_at(required, set.required, set.earliest)
+      or has_item_at(optional, set.optional, set.earliest))
+    and (has_pick_at(required, set.required, latest) or has_item_at(optional, set.optional, latest))
+}
+
+pub spec fn has_pick_at(lists: [List<Int>], picks: [Size], time: Int) -> Bool {
+  has_one_from_each(lists, picks) and any list in 0..lists.size { lists[list][picks[list]] == time }
+}
+
+pub spec fn are_within(lists: [List<Int>], items: [Size?], earliest: Int, latest: Int) -> Bool {
+  items.size == lists.size and every list in 0..lists.size {
+    if items[list] is some(item) {
+      item < lists[list].size and earliest <= lists[list][item] <= latest
+    }
+  }
+}
+
+pub spec fn has_item_at(lists: [List<Int>], items: [Size?], time: Int) -> Bool {
+  items.size == lists.size and any list in 0..lists.size {
+    items[list] is some(item) and item < lists[list].size and lists[list][item] == time
   }
 }

@@ -5,14 +5,16 @@
 
 pub module
 
-import ./matching/attach { attachments, widened }
+import ./matching/assemble { with_optional_items }
 import ./matching/earliest { earliest_sets }
 import ./matching/holdups { count_holdups, worst_list }
 import ./matching/leftovers { optional_leftovers, required_leftovers, spare_times }
-import ./matching/picks { Picks, span_of }
-import ./matching/span { Span }
+import ./matching/picks { span_of }
 import ./matching/tighten { tightened }
-import ./rules { all_ascending, are_tight, are_valid, is_ascending, is_most_possible }
+import ./rules {
+  all_ascending, are_tight, are_valid, is_ascending, is_measured, is_most_possible, moves_forward,
+  optional_column, required_column, required_members,
+}
 
 // The items that were matched for one moment.
 pub data TimeSet {
@@ -119,6 +121,22 @@ pub fn form_sets(required: [List<Int>], max_spread: Int, optional: [List<Int>] =
   // No set's required members could be tighter, unless a set beside it moved.
   claim if succeeds { are_tight(required, required_members(result.sets)) }
 
+  // Each set reports its true extent, with its optional members, and that's within the spread.
+  claim if succeeds {
+    every set in result.sets {
+      is_measured(required, optional, set) and set.spread <= max_spread
+    }
+  }
+
+  // A later set has a later item in every list, so no item is used twice.
+  claim if succeeds {
+    every list in 0..required.size { moves_forward(required_column(result.sets, list)) }
+  }
+
+  claim if succeeds {
+    every list in 0..optional.size { moves_forward(optional_column(result.sets, list)) }
+  }
+
   check_input(required, max_spread, optional)
 
   picks = tightened(required, earliest_sets(required, max_spread), proof_only(max_spread))
@@ -130,29 +148,6 @@ pub fn form_sets(required: [List<Int>], max_spread: Int, optional: [List<Int>] =
     + optional_leftovers(optional, sets, spans, max_spread)
   holdups = count_holdups(spare, max_spread)
   Matching { sets, leftovers, holdups, bottleneck: worst_list(holdups) }
-}
-
-fn with_optional_items(
-  picks: [Picks],
-  required_spans: [Span],
-  optional: [List<Int>],
-  max_spread: Int,
-) -> List<TimeSet> {
-  claim required_members(result) == picks
-
-  var spans = copy required_spans, attached = List<List<Size?>>()
-  for times in optional {
-    items = attachments(spans, times, max_spread)
-    spans = widened(spans, times, items)
-    attached.push(items)
-  }
-
-  List.filled_by(picks.size, at => TimeSet {
-    required: picks[at],
-    optional: attached.map(items => items[at]),
-    earliest: spans[at].earliest,
-    spread: Int(spans[at].spread()),
-  })
 }
 
 spec fn is_acceptable(required: [List<Int>], max_spread: Int, optional: [List<Int>]) -> Bool {
@@ -182,5 +177,3 @@ fn first_out_of_order(times: [Int]) -> Size? {
 
   none
 }
-
-pub spec fn required_members(sets: [TimeSet]) -> [Picks] { sets.map(set => set.required) }
