@@ -2,7 +2,7 @@
 // code that they judge.
 
 import ./matching/picks { Picks }
-import ./timesets { TimeSet }
+import ./timesets { Leftover, ListId, TimeSet }
 
 pub spec fn is_ascending(times: [Int]) -> Bool {
   every later in 0..times.size {
@@ -119,4 +119,17 @@ pub spec fn has_item_at(lists: [List<Int>], items: [Size?], time: Int) -> Bool {
   items.size == lists.size and any list in 0..lists.size {
     items[list] is some(item) and item < lists[list].size and lists[list][item] == time
   }
+}
+
+// Of the list that has these times and this id, the leftovers have just the items that aren't used.
+pub spec fn accounts_for(leftovers: [Leftover], id: ListId, times: [Int], used: [Size?]) -> Bool {
+  (every leftover in leftovers {
+    if leftover.list == id {
+      times.get(leftover.index) == leftover.time and not used.has(some(leftover.index))
+    }
+  })
+    and every index in 0..times.size {
+      used.has(some(index))
+        or any leftover in leftovers { leftover.list == id and leftover.index == index }
+    }
 }

@@ -12,8 +12,8 @@ import ./matching/leftovers { optional_leftovers, required_leftovers, spare_time
 import ./matching/picks { span_of }
 import ./matching/tighten { tightened }
 import ./rules {
-  all_ascending, are_tight, are_valid, is_ascending, is_measured, is_most_possible, moves_forward,
-  optional_column, required_column, required_members,
+  accounts_for, all_ascending, are_tight, are_valid, is_ascending, is_measured, is_most_possible,
+  moves_forward, optional_column, required_column, required_members,
 }
 
 // The items that were matched for one moment.
@@ -135,6 +135,19 @@ pub fn form_sets(required: [List<Int>], max_spread: Int, optional: [List<Int>] =
 
   claim if succeeds {
     every list in 0..optional.size { moves_forward(optional_column(result.sets, list)) }
+  }
+
+  // Every item is either in a set or a leftover, and never both.
+  claim if succeeds {
+    every list, times in required {
+      accounts_for(result.leftovers, :required(list), times, required_column(result.sets, list))
+    }
+  }
+
+  claim if succeeds {
+    every list, times in optional {
+      accounts_for(result.leftovers, :optional(list), times, optional_column(result.sets, list))
+    }
   }
 
   check_input(required, max_spread, optional)

@@ -1,31 +1,13 @@
 // Finds the items that are in no set, and says why.
 
-import ../timesets { Leftover, Reason, TimeSet }
+import ../rules { accounts_for, optional_column, required_column }
+import ../timesets { Leftover, ListId, Reason, TimeSet }
 import ./span { Span }
-
-// Returns the indexes of a required list's items that are in no set.
-fn unused_required(sets: [TimeSet], list: Size, size: Size) -> List<Size> {
-  unused(sets.map(set => some(set.required[list])), size)
-}
-
-fn unused(used: [Size?], size: Size) -> List<Size> {
-  var is_used = List.filled(size, false)
-  for item in used {
-    if item is some(index) { is_used[index] = true }
-  }
-
-  var indexes = List<Size>()
-  for index in 0..size {
-    if not is_used[index] { indexes.push(index) }
-  }
-
-  indexes
-}
 
 // Returns the times of each required list's items that are in no set.
 pub fn spare_times(lists: [List<Int>], sets: [TimeSet]) -> List<List<Int>> {
   List.filled_by(lists.size, list => {
-    unused_required(sets, list, lists[list].size).map(index => lists[list][index])
+    unused(required_items(sets, list), lists[list].size).map(index => lists[list][index])
   })
 }
 
@@ -35,12 +17,32 @@ pub fn required_leftovers(
   spare: [List<Int>],
   max_spread: Int,
 ) -> List<Leftover> {
+  claim every leftover in result { leftover.list is :required(list) and list < lists.size }
+  claim every list, times in lists {
+    accounts_for(result, :required(list), times, required_column(sets, list))
+  }
+
   var leftovers = List<Leftover>()
   for list, times in lists {
-    for index in unused_required(sets, list, times.size) {
-      reason = required_reason(lists, spare, times[index], max_spread)
-      leftovers.push(Leftover { list: :required(list), index, time: times[index], reason })
+    invariant every leftover in leftovers { leftover.list is :required(done) and done < list }
+    invariant every done in 0..list {
+      accounts_for(leftovers, :required(done), lists[done], required_column(sets, done))
     }
+
+    items = required_items(sets, list)
+    found = leftovers_of(
+      :required(list),
+      times,
+      items,
+      time => required_reason(lists, spare, time, max_spread),
+    )
+    prove every done in 0..list + 1 {
+      accounts_for(leftovers + found, :required(done), lists[done], required_column(sets, done))
+    } by {
+      joins(leftovers, found, :required(done), lists[done], required_column(sets, done))
+    }
+
+    leftovers.append(found)
   }
 
   leftovers
@@ -53,17 +55,77 @@ pub fn optional_leftovers(
   spans: [Span],
   max_spread: Int,
 ) -> List<Leftover> {
+  claim every leftover in result { leftover.list is :optional(list) and list < lists.size }
+  claim every list, times in lists {
+    accounts_for(result, :optional(list), times, optional_column(sets, list))
+  }
+
   var leftovers = List<Leftover>()
   for list, times in lists {
+    invariant every leftover in leftovers { leftover.list is :optional(done) and done < list }
+    invariant every done in 0..list {
+      accounts_for(leftovers, :optional(done), lists[done], optional_column(sets, done))
+    }
+
     items = sets.map(set => set.optional[list])
     vacant = vacant_spans(spans, items)
-    for index in unused(items, times.size) {
-      reason = optional_reason(spans, vacant, times[index], max_spread)
-      leftovers.push(Leftover { list: :optional(list), index, time: times[index], reason })
+    found = leftovers_of(
+      :optional(list),
+      times,
+      items,
+      time => optional_reason(spans, vacant, time, max_spread),
+    )
+    prove items == optional_column(sets, list)
+    prove every done in 0..list + 1 {
+      accounts_for(leftovers + found, :optional(done), lists[done], optional_column(sets, done))
+    } by {
+      joins(leftovers, found, :optional(done), lists[done], optional_column(sets, done))
     }
+
+    leftovers.append(found)
   }
 
   leftovers
+}
+
+fn leftovers_of(
+  list: ListId,
+  times: [Int],
+  used: [Size?],
+  reason_at: fn(Int) -> Reason,
+) -> List<Leftover> {
+  claim accounts_for(result, list, times, used)
+  claim every leftover in result { leftover.list == list }
+
+  unused(used, times.size)
+    .map(index => Leftover { list, index, time: times[index], reason: reason_at(times[index]) })
+}
+
+fn required_items(sets: [TimeSet], list: Size) -> List<Size?> {
+  claim result == required_column(sets, list)
+
+  sets.map(set => some(set.required[list]))
+}
+
+fn unused(used: [Size?], size: Size) -> List<Size> {
+  claim are_the_unused(result, used, size)
+
+  var is_used = List.filled(size, false)
+  for at, item in used {
+    invariant is_used.size == size
+    invariant every index in 0..size { is_used[index] == used[..at].has(some(index)) }
+
+    if item is some(index) { is_used[index] = true }
+  }
+
+  var indexes = List<Size>()
+  for index in 0..size {
+    invariant are_the_unused(indexes, used, index)
+
+    if not is_used[index] { indexes.push(index) }
+  }
+
+  indexes
 }
 
 fn vacant_spans(spans: [Span], items: [Size?]) -> List<Span> {
@@ -107,4 +169,20 @@ pub fn has_item_in_reach(times: [Int], time: Int, max_spread: Int) -> Bool {
 fn any_admits(spans: [Span], time: Int, max_spread: Int) -> Bool {
   at = spans.partition_point(span => i128(time) - span.earliest > max_spread)
   at < spans.size and spans[at].admits(time, max_spread)
+}
+
+spec fn are_the_unused(indexes: [Size], used: [Size?], size: Size) -> Bool {
+  (every index in indexes { index < size and not used.has(some(index)) })
+    and every index in 0..size { used.has(some(index)) or indexes.has(index) }
+}
+
+// Other lists' leftovers make no difference to a list's account.
+proof fn joins(front: [Leftover], back: [Leftover], id: ListId, times: [Int], used: [Size?]) {
+  claim if accounts_for(front, id, times, used) and back.all(leftover => leftover.list != id) {
+    accounts_for(front + back, id, times, used)
+  }
+
+  claim if accounts_for(back, id, times, used) and front.all(leftover => leftover.list != id) {
+    accounts_for(front + back, id, times, used)
+  }
 }
