@@ -107,6 +107,10 @@ InputError is Shown {
 // turns in the order given, so put the one that matters most first.
 pub fn form_sets(required: [List<Int>], max_spread: Int, optional: [List<Int>] = []) -> Matching
     fails InputError {
+  // Whatever the input, the call ends with an answer or a refusal.
+  claim terminates
+  claim never panics
+
   // Only bad input is refused.
   claim succeeds == is_acceptable(required, max_spread, optional)
 

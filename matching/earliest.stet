@@ -1,6 +1,8 @@
 // Forms as many sets as the required lists allow.
 
-import ../rules { all_ascending, are_valid, fits, follows, is_at_or_before, is_most_possible }
+import ../rules {
+  all_ascending, are_valid, fits, follows, has_one_from_each, is_at_or_before, is_most_possible,
+}
 import ./picks { Picks, earliest_list, span_of }
 
 // Takes each set as early as it can be, which leaves the most items for the sets after it.
@@ -16,7 +18,9 @@ pub fn earliest_sets(lists: [List<Int>], max_spread: Int) -> List<Picks> {
     invariant are_valid(lists, sets, max_spread)
     invariant are_earliest(lists, sets, max_spread)
     invariant skips_nothing(lists, sets, sets.size, next, max_spread)
+    decreases items_left(lists, next, lists.size)
 
+    spec before = next
     if span_of(lists, next).spread() <= max_spread {
       sets.push(next)
       next = next.map(index => index + 1)
@@ -24,6 +28,8 @@ pub fn earliest_sets(lists: [List<Int>], max_spread: Int) -> List<Picks> {
       // The earliest item is too early for all that's left of the list with the latest one.
       next[earliest_list(lists, next)] += 1
     }
+
+    proof fewer_left(lists, before, next, lists.size)
   }
 
   prove every rival: List<Picks> {
@@ -78,4 +84,24 @@ proof fn stays_ahead(
     stays_ahead(lists, sets, rival, count - 1, max_spread)
     prove fits(lists, rival[count - 1], max_spread) and follows(sets, count - 1, rival[count - 1])
   }
+}
+
+// How many items the first `count` lists have from `next` on.
+spec fn items_left(lists: [List<Int>], next: [Size], count: Int) -> Int {
+  claim result >= 0
+
+  if count <= 0 or count > lists.size or count > next.size { return 0 }
+  items_left(lists, next, count - 1) + max(lists[count - 1].size - next[count - 1], 0)
+}
+
+proof fn fewer_left(lists: [List<Int>], before: [Size], after: [Size], count: Int) {
+  require has_one_from_each(lists, before), is_at_or_before(before, after), 0 <= count <= lists.size
+  claim items_left(lists, after, count) <= items_left(lists, before, count)
+  claim if any list in 0..count { before[list] < after[list] } {
+    items_left(lists, after, count) < items_left(lists, before, count)
+  }
+
+  decreases count
+
+  if count > 0 { fewer_left(lists, before, after, count - 1) }
 }

@@ -1,11 +1,13 @@
 // Finds the items that are in no set, and says why.
 
-import ../rules { accounts_for, optional_column, required_column }
+import ../rules { accounts_for, are_within, has_one_from_each, optional_column, required_column }
 import ../timesets { Leftover, ListId, Reason, TimeSet }
 import ./span { Span }
 
 // Returns the times of each required list's items that are in no set.
 pub fn spare_times(lists: [List<Int>], sets: [TimeSet]) -> List<List<Int>> {
+  proved require every set in sets { has_one_from_each(lists, set.required) }
+
   List.filled_by(lists.size, list => {
     unused(required_items(sets, list), lists[list].size).map(index => lists[list][index])
   })
@@ -17,6 +19,7 @@ pub fn required_leftovers(
   spare: [List<Int>],
   max_spread: Int,
 ) -> List<Leftover> {
+  proved require every set in sets { has_one_from_each(lists, set.required) }
   claim every leftover in result { leftover.list is :required(list) and list < lists.size }
   claim every list, times in lists {
     accounts_for(result, :required(list), times, required_column(sets, list))
@@ -55,6 +58,11 @@ pub fn optional_leftovers(
   spans: [Span],
   max_spread: Int,
 ) -> List<Leftover> {
+  proved require spans.size == sets.size
+  proved require every set in sets {
+    are_within(lists, set.optional, set.earliest, set.earliest + set.spread)
+  }
+
   claim every leftover in result { leftover.list is :optional(list) and list < lists.size }
   claim every list, times in lists {
     accounts_for(result, :optional(list), times, optional_column(sets, list))
@@ -94,6 +102,7 @@ fn leftovers_of(
   used: [Size?],
   reason_at: fn(Int) -> Reason,
 ) -> List<Leftover> {
+  proved require are_below(used, times.size)
   claim accounts_for(result, list, times, used)
   claim every leftover in result { leftover.list == list }
 
@@ -102,12 +111,14 @@ fn leftovers_of(
 }
 
 fn required_items(sets: [TimeSet], list: Size) -> List<Size?> {
+  proved require every set in sets { list < set.required.size }
   claim result == required_column(sets, list)
 
   sets.map(set => some(set.required[list]))
 }
 
 fn unused(used: [Size?], size: Size) -> List<Size> {
+  proved require are_below(used, size)
   claim are_the_unused(result, used, size)
 
   var is_used = List.filled(size, false)
@@ -169,6 +180,12 @@ pub fn has_item_in_reach(times: [Int], time: Int, max_spread: Int) -> Bool {
 fn any_admits(spans: [Span], time: Int, max_spread: Int) -> Bool {
   at = spans.partition_point(span => i128(time) - span.earliest > max_spread)
   at < spans.size and spans[at].admits(time, max_spread)
+}
+
+spec fn are_below(used: [Size?], size: Size) -> Bool {
+  every item in used {
+    if item is some(index) { index < size }
+  }
 }
 
 spec fn are_the_unused(indexes: [Size], used: [Size?], size: Size) -> Bool {
