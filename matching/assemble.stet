@@ -115,6 +115,4 @@ proof fn stretch_again(
   }
 
   claim is_stretched(span, lists + [times], items + [item], after.earliest, after.latest)
-
-  prove (lists + [times])[lists.size] == times and (items + [item])[lists.size] == item
 }

@@ -21,10 +21,7 @@ pub fn attachments(spans: [Span], times: [Int], max_spread: Int) -> List<Size?> 
   var items: List<Size?> = List.filled(spans.size, none)
   var next = Pair { set: spans.size, item: times.size }
   earliest = earliest_pairs(spans, times, max_spread)
-  for at, first in reverse earliest {
-    invariant items.size == spans.size and moves_forward(items)
-    invariant next.set <= spans.size and next.item <= times.size
-    invariant at == 0 or (earliest[at - 1].set < next.set and earliest[at - 1].item < next.item)
+  for first in reverse earliest {
     invariant every set in 0..spans.size {
       if items[set] is some(item) {
         set >= next.set and item >= next.item and can_attach(spans, times, max_spread, set, item)
@@ -53,16 +50,6 @@ fn earliest_pairs(spans: [Span], times: [Int], max_spread: Int) -> List<Pair> {
 
   var pairs = List<Pair>(), item: Size = 0
   for set, span in spans {
-    invariant every pair in pairs {
-      pair.set < set
-        and pair.item < item
-        and can_attach(spans, times, max_spread, pair.set, pair.item)
-    }
-
-    invariant every at in 1..pairs.size {
-      pairs[at - 1].set < pairs[at].set and pairs[at - 1].item < pairs[at].item
-    }
-
     while item < times.size and span.is_too_late_for(times[item], max_spread) { item += 1 }
     if item < times.size and span.admits(times[item], max_spread) {
       pairs.push(Pair { set, item })

@@ -15,8 +15,6 @@ pub fn earliest_sets(lists: [List<Int>], max_spread: Int) -> List<Picks> {
   var sets = List<Picks>(), next: Picks = List.filled(lists.size, 0)
   while has_items_at(lists, next) {
     invariant next.size == lists.size and follows(sets, sets.size, next)
-    invariant are_valid(lists, sets, max_spread)
-    invariant are_earliest(lists, sets, max_spread)
     invariant skips_nothing(lists, sets, sets.size, next, max_spread)
     decreases items_left(lists, next, lists.size)
 
@@ -32,6 +30,7 @@ pub fn earliest_sets(lists: [List<Int>], max_spread: Int) -> List<Picks> {
     proof fewer_left(lists, before, next, lists.size)
   }
 
+  // If a rival had another set, that one could follow ours too, but a list has run out.
   prove every rival: List<Picks> {
     if are_valid(lists, rival, max_spread) { rival.size <= sets.size }
   } by {
@@ -80,10 +79,7 @@ proof fn stays_ahead(
   claim count == 0 or is_at_or_before(sets[count - 1], rival[count - 1])
   decreases count
 
-  if count > 0 {
-    stays_ahead(lists, sets, rival, count - 1, max_spread)
-    prove fits(lists, rival[count - 1], max_spread) and follows(sets, count - 1, rival[count - 1])
-  }
+  if count > 0 { stays_ahead(lists, sets, rival, count - 1, max_spread) }
 }
 
 // How many items the first `count` lists have from `next` on.

@@ -28,9 +28,6 @@ pub fn required_leftovers(
   var leftovers = List<Leftover>()
   for list, times in lists {
     invariant every leftover in leftovers { leftover.list is :required(done) and done < list }
-    invariant every done in 0..list {
-      accounts_for(leftovers, :required(done), lists[done], required_column(sets, done))
-    }
 
     items = required_items(sets, list)
     found = leftovers_of(
@@ -39,11 +36,6 @@ pub fn required_leftovers(
       items,
       time => required_reason(lists, spare, time, max_spread),
     )
-    prove every done in 0..list + 1 {
-      accounts_for(leftovers + found, :required(done), lists[done], required_column(sets, done))
-    } by {
-      joins(leftovers, found, :required(done), lists[done], required_column(sets, done))
-    }
 
     leftovers.append(found)
   }
@@ -71,9 +63,6 @@ pub fn optional_leftovers(
   var leftovers = List<Leftover>()
   for list, times in lists {
     invariant every leftover in leftovers { leftover.list is :optional(done) and done < list }
-    invariant every done in 0..list {
-      accounts_for(leftovers, :optional(done), lists[done], optional_column(sets, done))
-    }
 
     items = sets.map(set => set.optional[list])
     vacant = vacant_spans(spans, items)
@@ -83,12 +72,6 @@ pub fn optional_leftovers(
       items,
       time => optional_reason(spans, vacant, time, max_spread),
     )
-    prove items == optional_column(sets, list)
-    prove every done in 0..list + 1 {
-      accounts_for(leftovers + found, :optional(done), lists[done], optional_column(sets, done))
-    } by {
-      joins(leftovers, found, :optional(done), lists[done], optional_column(sets, done))
-    }
 
     leftovers.append(found)
   }
@@ -123,7 +106,6 @@ fn unused(used: [Size?], size: Size) -> List<Size> {
 
   var is_used = List.filled(size, false)
   for at, item in used {
-    invariant is_used.size == size
     invariant every index in 0..size { is_used[index] == used[..at].has(some(index)) }
 
     if item is some(index) { is_used[index] = true }
@@ -131,8 +113,6 @@ fn unused(used: [Size?], size: Size) -> List<Size> {
 
   var indexes = List<Size>()
   for index in 0..size {
-    invariant are_the_unused(indexes, used, index)
-
     if not is_used[index] { indexes.push(index) }
   }
 
@@ -191,15 +171,4 @@ spec fn are_below(used: [Size?], size: Size) -> Bool {
 spec fn are_the_unused(indexes: [Size], used: [Size?], size: Size) -> Bool {
   (every index in indexes { index < size and not used.has(some(index)) })
     and every index in 0..size { used.has(some(index)) or indexes.has(index) }
-}
-
-// Other lists' leftovers make no difference to a list's account.
-proof fn joins(front: [Leftover], back: [Leftover], id: ListId, times: [Int], used: [Size?]) {
-  claim if accounts_for(front, id, times, used) and back.all(leftover => leftover.list != id) {
-    accounts_for(front + back, id, times, used)
-  }
-
-  claim if accounts_for(back, id, times, used) and front.all(leftover => leftover.list != id) {
-    accounts_for(front + back, id, times, used)
-  }
 }

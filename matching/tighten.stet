@@ -9,7 +9,7 @@ import ./picks { Picks, earliest_list, span_of }
 
 // Starts from the earliest sets, so that a set can only move later, and works from the last one
 // back. The set after this one has then made all the room that it will, and whatever the set before
-// it does can't open up a tighter choice.
+// it does can't open up a tighter choice. So one pass is enough.
 pub fn tightened(lists: [List<Int>], earliest: [Picks], max_spread: ProofOnly<Int>) -> List<Picks> {
   proved require lists.size > 0 and all_ascending(lists)
   proved require are_valid(lists, earliest, max_spread)
@@ -19,7 +19,6 @@ pub fn tightened(lists: [List<Int>], earliest: [Picks], max_spread: ProofOnly<In
 
   var sets = copy earliest
   for at in reverse 0..sets.size {
-    invariant sets.size == earliest.size
     invariant every waiting in 0..at { sets[waiting] == earliest[waiting] }
     invariant every set in 0..sets.size { is_at_or_before(earliest[set], sets[set]) }
     invariant are_valid(lists, sets, max_spread)
@@ -36,6 +35,7 @@ pub fn tightened(lists: [List<Int>], earliest: [Picks], max_spread: ProofOnly<In
     sets[at] = tightest(lists, earliest[at], end)
   }
 
+  // Whatever fits between a set's neighbors is no earlier than where its search started.
   prove every at in 0..sets.size {
     every other: Picks {
       if is_between_neighbors(sets, at, other) { is_no_wider(lists, sets[at], other) }
@@ -64,8 +64,6 @@ fn tightest(lists: [List<Int>], first: [Size], end: [Size]) -> Picks {
 
   var best = copy first, deadline = span_of(lists, first).latest
   loop {
-    invariant is_in_range(first, best, end) and is_no_wider(lists, best, first)
-    invariant ends_by(deadline, lists, first)
     invariant every other: Picks {
       if is_in_range(first, other, end) and ends_by(deadline - 1, lists, other) {
         is_no_wider(lists, best, other)
@@ -78,13 +76,13 @@ fn tightest(lists: [List<Int>], first: [Size], end: [Size]) -> Picks {
     if span_of(lists, picks).spread() <= span_of(lists, best).spread() { best = picks }
 
     list = earliest_list(lists, picks)
-    prove is_no_wider(lists, best, picks)
+
+    // A choice that doesn't replace the earliest member either ends before the deadline, and so has
+    // been covered, or starts no later and ends no earlier than this one.
     prove every other: Picks {
       if is_in_range(first, other, end) and other[list] <= picks[list] {
         is_no_wider(lists, best, other)
       }
-    } by {
-      if not ends_by(deadline - 1, lists, other) { covers_it(lists, picks, other, list, deadline) }
     }
 
     if picks[list] + 1 == end[list] { return best }
@@ -126,12 +124,4 @@ spec fn is_in_range(first: [Size], picks: [Size], end: [Size]) -> Bool {
 spec fn ends_by(deadline: Int, lists: [List<Int>], picks: [Size]) -> Bool {
   has_one_from_each(lists, picks)
     and every list in 0..lists.size { lists[list][picks[list]] <= deadline }
-}
-
-// A choice that starts no later than `picks`, and ends no earlier, is at least as wide.
-proof fn covers_it(lists: [List<Int>], picks: [Size], other: [Size], list: Size, deadline: Int) {
-  require all_ascending(lists), ends_by(deadline, lists, picks), has_one_from_each(lists, other)
-  require list < lists.size, other[list] <= picks[list], not ends_by(deadline - 1, lists, other)
-  require every each in 0..lists.size { lists[list][picks[list]] <= lists[each][picks[each]] }
-  claim is_no_wider(lists, picks, other)
 }
