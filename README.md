@@ -1,2 +1,83 @@
 # timesets
-Draws one item from each of several timestamped lists to form tight, non-overlapping sets.
+Draws one item from each of several timestamped lists to form tight, non-overlapping sets, with optional members and a reason for every leftover. Use it to line up cameras, scales or other devices that record at different rates.
+
+Add it to a Stet project with `stet add PATH_TO_THIS_FOLDER local/timesets`, and then:
+
+```stet
+import local/timesets
+
+fn main() {
+  camera: List<Int> = [0, 33, 66, 100, 133]  // Each reading's time, in milliseconds.
+  scale: List<Int> = [30, 104]
+  thermometer: List<Int> = [95, 400]
+
+  matching = timesets.form_sets([camera, scale], 10, optional: [thermometer])
+  for set in matching.sets {
+    (frame, weighing) = (set.required[0], set.required[1])
+    Console.print("frame {frame} and weighing {weighing}, spread {set.spread}")
+    if set.optional[0] is some(index) { Console.print("  with temperature {index}") }
+  }
+
+  for leftover in matching.leftovers {
+    Console.print("{leftover.list}, item {leftover.index}: {leftover.reason}")
+  }
+
+  if matching.bottleneck is some(list) { Console.print("held up by required list {list}") }
+}
+```
+```text
+frame 1 and weighing 0, spread 3
+frame 3 and weighing 1, spread 9
+  with temperature 0
+required list 0, item 0: required list 1 has no item in reach
+required list 0, item 2: required list 1 has no item in reach
+required list 0, item 4: required list 1 has no item in reach
+optional list 0, item 1: no set is in reach
+held up by required list 1
+```
+You pass the items' times, and get back their indexes. A time is any Int, in one unit of your choice, so for a Moment pass its `micros()`. `form_sets` fails if a list is out of order, the spread is negative or no list is required. demo/main.stet is a longer program, with three cameras and a scale.
+
+## How it matches
+1. It forms as many sets as the required lists allow. The number comes before tightness, so it prefers two loose sets to one exact one. Allow no more spread than you can really accept.
+2. It makes each set as tight as the sets beside it allow.
+3. It attaches each optional list, in the order given, to as many sets as have room for it within the spread. Each item goes as close to a set's middle as its neighbors allow.
+
+The time taken grows about in step with the number of items, however wide the spread, and with the number of required lists. Ten hours of three cameras and a scale, 4.7 million items, takes about 4 seconds.
+
+## What it reports
+| Field | What it holds |
+|-|-|
+| `sets` | For each set, its `required` and `optional` indexes, its `earliest` time and its `spread`, from its earliest member to its latest. |
+| `leftovers` | For each unused item, its `list`, `index`, `time` and `reason`. |
+| `holdups` | For each required list, how many unused required items it held up, by having no unused item of its own in reach. |
+| `bottleneck` | The required list with the most holdups, the first in a tie, or none if there were none. |
+
+Two items are *in reach* of each other if they're within the allowed spread. A leftover gets the first reason that applies.
+
+| Item | Reason | Meaning |
+|-|-|-|
+| Required | `:no_partner(list)` | That required list has no item in reach. |
+| Required | `:partners_taken(list)` | That list has items in reach, but they're all in sets. |
+| Required | `:partners_too_far_apart` | Every required list has an unused item in reach, but no choice of those fits in one set. |
+| Optional | `:no_set_in_reach` | No set has all of its required members in reach. |
+| Optional | `:sets_already_served` | Each set that does has another item from this list. |
+| Optional | `:crowded_out` | Each such set with no item from this list has an optional member that's out of reach. |
+
+## What's proved
+These hold for every input. The claims are on `form_sets` and in proved.stet, and rules.stet defines their terms.
+- Each set has one item from each required list, and at most one from each optional list.
+- A set's reported earliest time and spread are exact, and the spread is never more than allowed, counting its optional members.
+- Successive sets move forward in every list, so no item is used twice.
+- The number of sets is the greatest possible, and optional lists never change it.
+- No set's required members could be closer together, unless a set beside it moved.
+- Every item is in a set or among the leftovers, and never both.
+- Only the bad input named above is refused. A call always ends, and never panics, unless memory runs out.
+
+## What's only tested
+These are compared with brute-force searches and plain counts on small inputs.
+- Optional lists are attached as often and as closely as they can be, and don't change which required items are matched.
+- Each leftover is listed once, in order, with a true reason.
+- The holdups and the bottleneck are right.
+- Of equally tight sets, the latest is taken.
+
+Which error a bad input gets is tested by examples, and test/large.stet times inputs of millions of items.
