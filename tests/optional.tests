@@ -1,3 +1,4 @@
+import random
 import timesets { TimeSet, form_sets }
 import ./model { OptionalLists, RequiredLists, Spread }
 
@@ -95,5 +96,15 @@ test "so it is for every few items at a few times" {
         for max_spread in 1..=2 { check_attachments([required], max_spread, [first, second]) }
       }
     }
+  }
+}
+
+// Generated inputs are often empty, and these have several optional lists competing for every set.
+test "so it is for crowded lists" (seed: u64) {
+  var rng = random.new(seed)
+  for _ in 0..50 {
+    lists =
+      List.filled_by(5, _ => List.filled_by(2 + rng.below(6), _ => Int(rng.below(12))).sorted())
+    check_attachments(lists[..2], rng.below(7), lists[2..])
   }
 }

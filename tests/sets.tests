@@ -1,4 +1,4 @@
-import timesets { TimeSet, form_sets }
+import timesets { InputError, TimeSet, form_sets }
 import ./model { RequiredLists, Spread }
 
 fn members(required: [List<Int>], max_spread: Int) -> List<List<Size>> {
@@ -95,4 +95,9 @@ test "no choice between a set's neighbors is tighter" (lists: RequiredLists, max
       if spread == set.spread { expect choice <= set.required }
     }
   }
+}
+
+test "a refusal says what's wrong, and where" {
+  unsorted = InputError.unsorted(:optional(1), 4)
+  expect "{unsorted}" == "item 4 of optional list 1 is earlier than the one before it"
 }
