@@ -1,7 +1,7 @@
 # Notes
 
 ## Open questions about the spec
-- **How tight is "tightens each where neighbors allow"?** Here no set can be made tighter while the sets beside it stay as they are. The sum of all the spreads may not be the least possible, and a set is never given up to tighten others.
+- **How tight is "tightens each where neighbors allow"?** Here no set's required members can be closer together while the sets beside it stay as they are. The sum of all the spreads may not be the least possible, and a set is never given up to tighten others.
 - **Does an optional reading count toward the spread?** Here it does, since no set may exceed the allowed spread. So two optional lists can compete for a set's room, and the one that's passed first wins.
 - **What is it to "hold things up"?** Here a required list holds up an unused item of another required list when it has no unused item of its own within the allowed spread of that one.
 
@@ -11,7 +11,7 @@
 3. No item is used twice, and successive sets move forward in every list.
 4. I get as many sets as my required lists could possibly give.
 5. Adding an optional list never costs me a set.
-6. No set could be made tighter without moving a set beside it.
+6. No set's required members could be closer together without moving a set beside it.
 7. Every item is either in a set or reported as unused, with a reason that's true.
 
 ## Other rules
