@@ -30,13 +30,8 @@ test "lists that miss the same item share the blame, and the first is named" {
   expect matching.holdups == [0, 1, 1] and matching.bottleneck == 1
 }
 
-test "the holdups match a plain count" (
-  lists: RequiredLists,
-  max_spread: Spread,
-  optional: OptionalLists,
-) {
-  required = model.in_order(lists)
-  matching = form_sets(required, max_spread, model.in_order(optional))
+fn check_holdups(required: [List<Int>], max_spread: Int, optional: [List<Int>]) {
+  matching = form_sets(required, max_spread, optional)
   spare = model.spare_times(required, matching.sets.map(set => set.required))
   var expected = List.filled(required.size, 0)
   for leftover in matching.leftovers {
@@ -48,4 +43,18 @@ test "the holdups match a plain count" (
 
   expect matching.holdups == expected
   expect matching.bottleneck == expected.find_where(count => count > 0 and count == expected.max())
+}
+
+test "the holdups match a plain count" (
+  required: RequiredLists,
+  max_spread: Spread,
+  optional: OptionalLists,
+) {
+  check_holdups(model.in_order(required), max_spread, model.in_order(optional))
+}
+
+test "so they do with many lists" (seed: u64) {
+  for call in model.calls_with_many_lists(seed) {
+    check_holdups(call.required, call.max_spread, call.optional)
+  }
 }

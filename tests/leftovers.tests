@@ -100,3 +100,9 @@ test "so it is for every few items at a few times" {
     }
   }
 }
+
+test "so it is with many lists" (seed: u64) {
+  for call in model.calls_with_many_lists(seed) {
+    check_leftovers(call.required, call.max_spread, call.optional)
+  }
+}

@@ -1,12 +1,37 @@
 // Small inputs, and slow searches that say what's right for them. They're written from the spec,
 // and call nothing of the package's.
 
+import random
+
 // With so few times, items often tie or compete for a partner.
-pub type Time = Int where 0 <= it <= 15
+pub type Time = Int where -4 <= it <= 15
 pub type Spread = Int where 0 <= it <= 16
 pub type Times = List<Time> where it.size <= 6
 pub type RequiredLists = List<Times> where 1 <= it.size <= 3
 pub type OptionalLists = List<Times> where it.size <= 3
+
+pub data Call { required: List<List<Int>>, max_spread: Int, optional: List<List<Int>> }
+
+// Calls with four to six required lists, and times on both sides of 0. Of that many generated
+// lists, one would nearly always be empty, and there would be no sets to check.
+pub fn calls_with_many_lists(seed: u64) -> List<Call> {
+  var rng = random.new(seed), calls = List<Call>()
+
+  // A search tries every choice of items, so the more lists there are, the shorter they have to be.
+  for (lists, most_items) in [(4, 5), (4, 4), (5, 4), (6, 3)] {
+    required = crowded_lists(edit rng, lists, most_items)
+    optional = crowded_lists(edit rng, 3, 5)
+    calls.push(Call { required, max_spread: 1 + rng.below(8), optional })
+  }
+
+  calls
+}
+
+fn crowded_lists(edit rng: random.Rng, count: Size, most_items: Int) -> List<List<Int>> {
+  List.filled_by(count, _ => {
+    List.filled_by(2 + rng.below(most_items - 1), _ => Int(rng.below(13)) - 6).sorted()
+  })
+}
 
 pub fn in_order(lists: [Times]) -> List<List<Int>> {
   lists.map(times => times.map(time => Int(time)).sorted())

@@ -108,3 +108,9 @@ test "so it is for crowded lists" (seed: u64) {
     check_attachments(lists[..2], rng.below(7), lists[2..])
   }
 }
+
+test "so it is with many lists" (seed: u64) {
+  for call in model.calls_with_many_lists(seed) {
+    check_attachments(call.required, call.max_spread, call.optional)
+  }
+}

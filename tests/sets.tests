@@ -47,11 +47,7 @@ test "bad input is refused" {
   expect form_sets([[1]], 1, optional: [[2, 1]]) fails :unsorted(:optional(0), 1)
 }
 
-test "the sets keep the rules, and no search finds more" (
-  lists: RequiredLists,
-  max_spread: Spread,
-) {
-  required = model.in_order(lists)
+fn check_sets(required: [List<Int>], max_spread: Int) {
   possible = model.possible_sets(required, max_spread)
   sets = form_sets(required, max_spread).sets
   expect sets.size == model.longest_chain(possible)
@@ -61,6 +57,17 @@ test "the sets keep the rules, and no search finds more" (
     expect set.earliest == times.min() and set.spread == model.spread_of(times)
     expect at == 0 or model.is_before(sets[at - 1].required, set.required)
   }
+}
+
+test "the sets keep the rules, and no search finds more" (
+  lists: RequiredLists,
+  max_spread: Spread,
+) {
+  check_sets(model.in_order(lists), max_spread)
+}
+
+test "so they do with many lists" (seed: u64) {
+  for call in model.calls_with_many_lists(seed) { check_sets(call.required, call.max_spread) }
 }
 
 test "a set takes the closest item of a faster list" {
@@ -84,8 +91,7 @@ test "tightening passes over choices whose spread doesn't fit in an Int" {
   expect members([[low, high], [low + 1]], high) == [[0, 0]]
 }
 
-test "no choice between a set's neighbors is tighter" (lists: RequiredLists, max_spread: Spread) {
-  required = model.in_order(lists)
+fn check_tightness(required: [List<Int>], max_spread: Int) {
   possible = model.possible_sets(required, max_spread)
   sets = form_sets(required, max_spread).sets
   for at, set in sets {
@@ -95,6 +101,14 @@ test "no choice between a set's neighbors is tighter" (lists: RequiredLists, max
       if spread == set.spread { expect choice <= set.required }
     }
   }
+}
+
+test "no choice between a set's neighbors is tighter" (lists: RequiredLists, max_spread: Spread) {
+  check_tightness(model.in_order(lists), max_spread)
+}
+
+test "nor is one with many lists" (seed: u64) {
+  for call in model.calls_with_many_lists(seed) { check_tightness(call.required, call.max_spread) }
 }
 
 test "a refusal says what's wrong, and where" {
