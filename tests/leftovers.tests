@@ -27,6 +27,30 @@ test "reasons are found for times as far apart as Ints allow" {
   expect reasons([[high]], high, [[low]]) == [:no_set_in_reach]
 }
 
+fn in_words(required: [List<Int>], max_spread: Int, optional: [List<Int>] = []) -> List<Text> {
+  form_sets(required, max_spread, optional).leftovers
+    .map(leftover => "{leftover.list}: {leftover.reason}")
+}
+
+test "a required item's reason is put in words" {
+  expect in_words([[5], [0], [10]], 5) == [
+    "required list 0: the unused items in reach are too far from each other",
+    "required list 1: required list 2 has no item in reach",
+    "required list 2: required list 1 has no item in reach",
+  ]
+
+  expect in_words([[0, 1], [0]], 5)
+    == ["required list 0: required list 1's items in reach are in other sets"]
+}
+
+test "an optional item's reason is put in words" {
+  expect in_words([[10]], 5, [[6, 15], [14, 90]]) == [
+    "optional list 0: the sets in reach have other items from this list",
+    "optional list 1: it doesn't fit with another optional list's item",
+    "optional list 1: no set is in reach",
+  ]
+}
+
 fn check_leftovers(required: [List<Int>], max_spread: Int, optional: [List<Int>]) {
   matching = form_sets(required, max_spread, optional)
   sets = matching.sets

@@ -112,6 +112,8 @@ test "nor is one with many lists" (seed: u64) {
 }
 
 test "a refusal says what's wrong, and where" {
+  expect "{InputError.no_required_list}" == "at least one list has to be required"
+  expect "{InputError.negative_spread}" == "the allowed spread can't be negative"
   unsorted = InputError.unsorted(:optional(1), 4)
   expect "{unsorted}" == "item 4 of optional list 1 is earlier than the one before it"
 }
