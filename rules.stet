@@ -133,3 +133,25 @@ pub spec fn accounts_for(leftovers: [Leftover], id: ListId, times: [Int], used: 
         or any leftover in leftovers { leftover.list == id and leftover.index == index }
     }
 }
+
+pub spec fn is_a_list(id: ListId, required_lists: Int, optional_lists: Int) -> Bool {
+  match id {
+    :required(list) => list < required_lists
+    :optional(list) => list < optional_lists
+  }
+}
+
+// They come list by list, with the required lists first, and none comes twice.
+pub spec fn are_listed_in_order(leftovers: [Leftover]) -> Bool {
+  every later in 0..leftovers.size {
+    every earlier in 0..later { is_listed_before(leftovers[earlier], leftovers[later]) }
+  }
+}
+
+spec fn is_listed_before(first: Leftover, second: Leftover) -> Bool {
+  if first.list == second.list { return first.index < second.index }
+  match first.list {
+    :required(list) => not (second.list is :required(other) and other < list)
+    :optional(list) => second.list is :optional(other) and list < other
+  }
+}

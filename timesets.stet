@@ -12,8 +12,8 @@ import ./matching/leftovers { optional_leftovers, required_leftovers, spare_time
 import ./matching/picks { span_of }
 import ./matching/tighten { tightened }
 import ./rules {
-  accounts_for, all_ascending, are_tight, are_valid, is_ascending, is_measured, is_most_possible,
-  moves_forward, optional_column, required_column, required_members,
+  accounts_for, all_ascending, are_listed_in_order, is_a_list, are_tight, are_valid, is_ascending,
+  is_measured, is_most_possible, moves_forward, optional_column, required_column, required_members,
 }
 
 // The items that were matched for one moment.
@@ -153,6 +153,13 @@ pub fn form_sets(required: [List<Int>], max_spread: Int, optional: [List<Int>] =
       accounts_for(result.leftovers, :optional(list), times, optional_column(result.sets, list))
     }
   }
+
+  // Each leftover is from a list that was passed, and is listed once, in order.
+  claim if succeeds {
+    every leftover in result.leftovers { is_a_list(leftover.list, required.size, optional.size) }
+  }
+
+  claim if succeeds { are_listed_in_order(result.leftovers) }
 
   check_input(required, max_spread, optional)
 

@@ -1,6 +1,9 @@
 // Finds the items that are in no set, and says why.
 
-import ../rules { accounts_for, are_within, has_one_from_each, optional_column, required_column }
+import ../rules {
+  accounts_for, are_listed_in_order, are_within, has_one_from_each, optional_column,
+  required_column,
+}
 import ../timesets { Leftover, ListId, Reason, TimeSet }
 import ./span { Span }
 
@@ -21,6 +24,7 @@ pub fn required_leftovers(
 ) -> List<Leftover> {
   proved require every set in sets { has_one_from_each(lists, set.required) }
   claim every leftover in result { leftover.list is :required(list) and list < lists.size }
+  claim are_listed_in_order(result)
   claim every list, times in lists {
     accounts_for(result, :required(list), times, required_column(sets, list))
   }
@@ -56,6 +60,7 @@ pub fn optional_leftovers(
   }
 
   claim every leftover in result { leftover.list is :optional(list) and list < lists.size }
+  claim are_listed_in_order(result)
   claim every list, times in lists {
     accounts_for(result, :optional(list), times, optional_column(sets, list))
   }
@@ -86,7 +91,7 @@ fn leftovers_of(
   reason_at: fn(Int) -> Reason,
 ) -> List<Leftover> {
   proved require are_below(used, times.size)
-  claim accounts_for(result, list, times, used)
+  claim accounts_for(result, list, times, used) and are_listed_in_order(result)
   claim every leftover in result { leftover.list == list }
 
   unused(used, times.size)
@@ -103,6 +108,9 @@ fn required_items(sets: [TimeSet], list: Size) -> List<Size?> {
 fn unused(used: [Size?], size: Size) -> List<Size> {
   proved require are_below(used, size)
   claim are_the_unused(result, used, size)
+  claim every later in 0..result.size {
+    every earlier in 0..later { result[earlier] < result[later] }
+  }
 
   var is_used = List.filled(size, false)
   for at, item in used {
