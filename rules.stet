@@ -2,7 +2,7 @@
 // code that they judge.
 
 import ./matching/picks { Picks }
-import ./timesets { Leftover, ListId, TimeSet }
+import ./timesets { Leftover, ListId, Reason, TimeSet }
 
 pub spec fn is_ascending(times: [Int]) -> Bool {
   every later in 0..times.size {
@@ -153,5 +153,56 @@ spec fn is_listed_before(first: Leftover, second: Leftover) -> Bool {
   match first.list {
     :required(list) => not (second.list is :required(other) and other < list)
     :optional(list) => second.list is :optional(other) and list < other
+  }
+}
+
+pub spec fn unused_indexes(used: [Size?], size: Int) -> [Int] {
+  range_list(0, size).filter(index => not used.has(some(index)))
+}
+
+pub spec fn unused_times(times: [Int], used: [Size?]) -> List<Int> {
+  unused_indexes(used, times.size).map(index => times[index])
+}
+
+// For each required list, the times of its items that are in no set.
+pub spec fn spare_lists(required: [List<Int>], sets: [TimeSet]) -> [List<Int>] {
+  range_list(0, required.size)
+    .map(list => unused_times(required[list], required_column(sets, list)))
+}
+
+// Whether any of these times is within the allowed spread of that one.
+pub spec fn reaches(times: [Int], time: Int, max_spread: Int) -> Bool {
+  any index in 0..times.size { -max_spread <= times[index] - time <= max_spread }
+}
+
+pub spec fn all_reach(lists: [List<Int>], time: Int, max_spread: Int) -> Bool {
+  every list in 0..lists.size { reaches(lists[list], time, max_spread) }
+}
+
+pub spec fn is_first_out_of_reach(
+  lists: [List<Int>],
+  list: Int,
+  time: Int,
+  max_spread: Int,
+) -> Bool {
+  0 <= list < lists.size
+    and not reaches(lists[list], time, max_spread)
+    and every earlier in 0..list { reaches(lists[earlier], time, max_spread) }
+}
+
+// The reason is true of a required item at this time, and no earlier reason or list could be named.
+pub spec fn is_required_reason(
+  required: [List<Int>],
+  spare: [List<Int>],
+  time: Int,
+  max_spread: Int,
+  reason: Reason,
+) -> Bool {
+  match reason {
+    :no_partner(list) => is_first_out_of_reach(required, list, time, max_spread)
+    :partners_taken(list) =>
+      all_reach(required, time, max_spread) and is_first_out_of_reach(spare, list, time, max_spread)
+    :partners_too_far_apart => all_reach(spare, time, max_spread)
+    :no_set_in_reach | :sets_already_served | :crowded_out => false
   }
 }

@@ -12,8 +12,9 @@ import ./matching/leftovers { optional_leftovers, required_leftovers, spare_time
 import ./matching/picks { span_of }
 import ./matching/tighten { tightened }
 import ./rules {
-  accounts_for, all_ascending, are_listed_in_order, is_a_list, are_tight, are_valid, is_ascending,
-  is_measured, is_most_possible, moves_forward, optional_column, required_column, required_members,
+  accounts_for, is_required_reason, spare_lists, all_ascending, are_listed_in_order, is_a_list,
+  are_tight, are_valid, is_ascending, is_measured, is_most_possible, moves_forward, optional_column,
+  required_column, required_members,
 }
 
 // The items that were matched for one moment.
@@ -160,6 +161,21 @@ pub fn form_sets(required: [List<Int>], max_spread: Int, optional: [List<Int>] =
   }
 
   claim if succeeds { are_listed_in_order(result.leftovers) }
+
+  // Each leftover's reason is true, and is the first that applies.
+  claim if succeeds {
+    every leftover in result.leftovers {
+      if leftover.list is :required(_) {
+        is_required_reason(
+          required,
+          spare_lists(required, result.sets),
+          leftover.time,
+          max_spread,
+          leftover.reason,
+        )
+      }
+    }
+  }
 
   check_input(required, max_spread, optional)
 

@@ -1,15 +1,18 @@
 // Finds the items that are in no set, and says why.
 
 import ../rules {
-  accounts_for, are_listed_in_order, are_within, has_one_from_each, optional_column,
-  required_column,
+  accounts_for, all_ascending, is_ascending, is_required_reason, reaches, all_reach,
+  is_first_out_of_reach, spare_lists, unused_indexes, are_listed_in_order, are_within,
+  has_one_from_each, optional_column, required_column,
 }
 import ../timesets { Leftover, ListId, Reason, TimeSet }
 import ./span { Span }
 
 // Returns the times of each required list's items that are in no set.
 pub fn spare_times(lists: [List<Int>], sets: [TimeSet]) -> List<List<Int>> {
-  proved require every set in sets { has_one_from_each(lists, set.required) }
+  proved require all_ascending(lists)
+    and every set in sets { has_one_from_each(lists, set.required) }
+  claim result == spare_lists(lists, sets) and all_ascending(result)
 
   List.filled_by(lists.size, list => {
     unused(required_items(sets, list), lists[list].size).map(index => lists[list][index])
@@ -23,7 +26,12 @@ pub fn required_leftovers(
   max_spread: Int,
 ) -> List<Leftover> {
   proved require every set in sets { has_one_from_each(lists, set.required) }
+  proved require all_ascending(lists) and all_ascending(spare)
   claim every leftover in result { leftover.list is :required(list) and list < lists.size }
+  claim every leftover in result {
+    is_required_reason(lists, spare, leftover.time, max_spread, leftover.reason)
+  }
+
   claim are_listed_in_order(result)
   claim every list, times in lists {
     accounts_for(result, :required(list), times, required_column(sets, list))
@@ -32,6 +40,9 @@ pub fn required_leftovers(
   var leftovers = List<Leftover>()
   for list, times in lists {
     invariant every leftover in leftovers { leftover.list is :required(done) and done < list }
+    invariant every leftover in leftovers {
+      is_required_reason(lists, spare, leftover.time, max_spread, leftover.reason)
+    }
 
     items = required_items(sets, list)
     found = leftovers_of(
@@ -92,7 +103,9 @@ fn leftovers_of(
 ) -> List<Leftover> {
   proved require are_below(used, times.size)
   claim accounts_for(result, list, times, used) and are_listed_in_order(result)
-  claim every leftover in result { leftover.list == list }
+  claim every leftover in result {
+    leftover.list == list and leftover.reason == reason_at(leftover.time)
+  }
 
   unused(used, times.size)
     .map(index => Leftover { list, index, time: times[index], reason: reason_at(times[index]) })
@@ -107,7 +120,7 @@ fn required_items(sets: [TimeSet], list: Size) -> List<Size?> {
 
 fn unused(used: [Size?], size: Size) -> List<Size> {
   proved require are_below(used, size)
-  claim are_the_unused(result, used, size)
+  claim are_the_unused(result, used, size) and result == unused_indexes(used, size)
   claim every later in 0..result.size {
     every earlier in 0..later { result[earlier] < result[later] }
   }
@@ -121,6 +134,8 @@ fn unused(used: [Size?], size: Size) -> List<Size> {
 
   var indexes = List<Size>()
   for index in 0..size {
+    invariant indexes == unused_indexes(used, index)
+
     if not is_used[index] { indexes.push(index) }
   }
 
@@ -137,6 +152,10 @@ fn vacant_spans(spans: [Span], items: [Size?]) -> List<Span> {
 }
 
 fn required_reason(lists: [List<Int>], spare: [List<Int>], time: Int, max_spread: Int) -> Reason {
+  claim if all_ascending(lists) and all_ascending(spare) {
+    is_required_reason(lists, spare, time, max_spread, result)
+  }
+
   if first_out_of_reach(lists, time, max_spread) is some(list) { return :no_partner(list) }
   if first_out_of_reach(spare, time, max_spread) is some(list) { return :partners_taken(list) }
 
@@ -153,6 +172,14 @@ fn optional_reason(spans: [Span], vacant: [Span], time: Int, max_spread: Int) ->
 }
 
 fn first_out_of_reach(lists: [List<Int>], time: Int, max_spread: Int) -> Size? {
+  claim if all_ascending(lists) {
+    if result is some(list) {
+      is_first_out_of_reach(lists, list, time, max_spread)
+    } else {
+      all_reach(lists, time, max_spread)
+    }
+  }
+
   for list, times in lists {
     if not has_item_in_reach(times, time, max_spread) { return list }
   }
@@ -161,6 +188,8 @@ fn first_out_of_reach(lists: [List<Int>], time: Int, max_spread: Int) -> Size? {
 }
 
 pub fn has_item_in_reach(times: [Int], time: Int, max_spread: Int) -> Bool {
+  claim if is_ascending(times) { result == reaches(times, time, max_spread) }
+
   at = times.partition_point(other => i128(time) - other > max_spread)
   at < times.size and i128(times[at]) - time <= max_spread
 }
