@@ -206,3 +206,28 @@ pub spec fn is_required_reason(
     :no_set_in_reach | :sets_already_served | :crowded_out => false
   }
 }
+
+// A list whose unused items have these times held up this many items.
+pub spec fn count_held_up(leftovers: [Leftover], spare: [Int], max_spread: Int) -> Int {
+  leftovers.count(item => item.list is :required(_) and not reaches(spare, item.time, max_spread))
+}
+
+pub spec fn are_holdups(
+  holdups: [Int],
+  leftovers: [Leftover],
+  spare: [List<Int>],
+  max_spread: Int,
+) -> Bool {
+  holdups.size == spare.size and every list in 0..spare.size {
+    holdups[list] == count_held_up(leftovers, spare[list], max_spread)
+  }
+}
+
+// It's the first list with the most holdups, or none if there were none.
+pub spec fn is_bottleneck(bottleneck: Size?, holdups: [Int]) -> Bool {
+  worst = bottleneck else return every count in holdups { count <= 0 }
+  worst < holdups.size
+    and holdups[worst] > 0
+    and (every count in holdups { count <= holdups[worst] })
+    and every earlier in 0..worst { holdups[earlier] < holdups[worst] }
+}

@@ -12,9 +12,9 @@ import ./matching/leftovers { optional_leftovers, required_leftovers, spare_time
 import ./matching/picks { span_of }
 import ./matching/tighten { tightened }
 import ./rules {
-  accounts_for, is_required_reason, spare_lists, all_ascending, are_listed_in_order, is_a_list,
-  are_tight, are_valid, is_ascending, is_measured, is_most_possible, moves_forward, optional_column,
-  required_column, required_members,
+  accounts_for, all_ascending, are_holdups, are_listed_in_order, are_tight, are_valid, is_a_list,
+  is_ascending, is_bottleneck, is_measured, is_most_possible, is_required_reason, moves_forward,
+  optional_column, required_column, required_members, spare_lists,
 }
 
 // The items that were matched for one moment.
@@ -177,6 +177,13 @@ pub fn form_sets(required: [List<Int>], max_spread: Int, optional: [List<Int>] =
     }
   }
 
+  // The holdups are counted exactly, and the bottleneck is the list that has the most.
+  claim if succeeds {
+    are_holdups(result.holdups, result.leftovers, spare_lists(required, result.sets), max_spread)
+  }
+
+  claim if succeeds { is_bottleneck(result.bottleneck, result.holdups) }
+
   check_input(required, max_spread, optional)
 
   picks = tightened(required, earliest_sets(required, max_spread), proof_only(max_spread))
@@ -186,7 +193,7 @@ pub fn form_sets(required: [List<Int>], max_spread: Int, optional: [List<Int>] =
   spare = spare_times(required, sets)
   leftovers = required_leftovers(required, sets, spare, max_spread)
     + optional_leftovers(optional, sets, spans, max_spread)
-  holdups = count_holdups(spare, max_spread)
+  holdups = count_holdups(leftovers, spare, max_spread)
   Matching { sets, leftovers, holdups, bottleneck: worst_list(holdups) }
 }
 
