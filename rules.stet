@@ -170,6 +170,10 @@ pub spec fn spare_lists(required: [List<Int>], sets: [TimeSet]) -> [List<Int>] {
     .map(list => unused_times(required[list], required_column(sets, list)))
 }
 
+pub spec fn has_no_set(lists: [List<Int>], max_spread: Int) -> Bool {
+  every picks: Picks { not fits(lists, picks, max_spread) }
+}
+
 // Whether any of these times is within the allowed spread of that one.
 pub spec fn reaches(times: [Int], time: Int, max_spread: Int) -> Bool {
   any index in 0..times.size { -max_spread <= times[index] - time <= max_spread }

@@ -5,6 +5,7 @@
 
 pub module
 
+import ./matching/no_more_sets { spare_items_form_no_set }
 import ./matching/assemble { with_optional_items }
 import ./matching/earliest { earliest_sets }
 import ./matching/holdups { count_holdups, worst_list }
@@ -12,9 +13,9 @@ import ./matching/leftovers { optional_leftovers, required_leftovers, spare_time
 import ./matching/picks { span_of }
 import ./matching/tighten { tightened }
 import ./rules {
-  accounts_for, all_ascending, are_holdups, are_listed_in_order, are_tight, are_valid, is_a_list,
-  is_ascending, is_bottleneck, is_measured, is_most_possible, is_required_reason, moves_forward,
-  optional_column, required_column, required_members, spare_lists,
+  accounts_for, all_ascending, are_holdups, are_listed_in_order, are_tight, are_valid, has_no_set,
+  is_a_list, is_ascending, is_bottleneck, is_measured, is_most_possible, is_required_reason,
+  moves_forward, optional_column, required_column, required_members, spare_lists,
 }
 
 // The items that were matched for one moment.
@@ -177,6 +178,9 @@ pub fn form_sets(required: [List<Int>], max_spread: Int, optional: [List<Int>] =
     }
   }
 
+  // The unused items couldn't form another set, so any that are in reach are too far apart.
+  claim if succeeds { has_no_set(spare_lists(required, result.sets), max_spread) }
+
   // The holdups are counted exactly, and the bottleneck is the list that has the most.
   claim if succeeds {
     are_holdups(result.holdups, result.leftovers, spare_lists(required, result.sets), max_spread)
@@ -191,6 +195,7 @@ pub fn form_sets(required: [List<Int>], max_spread: Int, optional: [List<Int>] =
   sets = with_optional_items(picks, spans, optional, max_spread)
 
   spare = spare_times(required, sets)
+  proof spare_items_form_no_set(required, sets, max_spread)
   leftovers = required_leftovers(required, sets, spare, max_spread)
     + optional_leftovers(optional, sets, spans, max_spread)
   holdups = count_holdups(leftovers, spare, max_spread)
