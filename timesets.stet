@@ -10,7 +10,7 @@ import ./matching/assemble { with_optional_items }
 import ./matching/earliest { earliest_sets }
 import ./matching/holdups { count_holdups, worst_list }
 import ./matching/leftovers { optional_leftovers, required_leftovers, spare_times }
-import ./matching/picks { span_of }
+import ./matching/picks { Picks, span_of }
 import ./matching/tighten { tightened }
 import ./rules {
   accounts_for, all_ascending, are_holdups, are_listed_in_order, are_tight, are_valid, has_no_set,
@@ -127,6 +127,11 @@ pub fn form_sets(required: [List<Int>], max_spread: Int, optional: [List<Int>] =
   // No set's required members could be tighter, unless a set beside it moved.
   claim if succeeds { are_tight(required, required_members(result.sets)) }
 
+  // The required members are chosen without a look at the optional lists.
+  claim if succeeds {
+    required_members(result.sets) == choose_members(required, max_spread)
+  }
+
   // Each set reports its true extent, with its optional members, and that's within the spread.
   claim if succeeds {
     every set in result.sets {
@@ -190,7 +195,7 @@ pub fn form_sets(required: [List<Int>], max_spread: Int, optional: [List<Int>] =
 
   check_input(required, max_spread, optional)
 
-  picks = tightened(required, earliest_sets(required, max_spread), proof_only(max_spread))
+  picks = choose_members(required, max_spread)
   spans = picks.map(set => span_of(required, set))
   sets = with_optional_items(picks, spans, optional, max_spread)
 
@@ -200,6 +205,12 @@ pub fn form_sets(required: [List<Int>], max_spread: Int, optional: [List<Int>] =
     + optional_leftovers(optional, sets, spans, max_spread)
   holdups = count_holdups(leftovers, spare, max_spread)
   Matching { sets, leftovers, holdups, bottleneck: worst_list(holdups) }
+}
+
+fn choose_members(required: [List<Int>], max_spread: Int) -> List<Picks> {
+  proved require required.size > 0 and all_ascending(required)
+
+  tightened(required, earliest_sets(required, max_spread), proof_only(max_spread))
 }
 
 spec fn is_acceptable(required: [List<Int>], max_spread: Int, optional: [List<Int>]) -> Bool {
