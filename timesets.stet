@@ -10,7 +10,7 @@ import ./matching/assemble { with_optional_items }
 import ./matching/earliest { earliest_sets }
 import ./matching/holdups { count_holdups, worst_list }
 import ./matching/leftovers { optional_leftovers, required_leftovers, spare_times }
-import ./matching/picks { Picks, span_of }
+import ./matching/picks { Picks, spans_of }
 import ./matching/tighten { tightened }
 import ./rules {
   accounts_for, all_ascending, are_holdups, are_listed_in_order, are_tight, are_valid, has_no_set,
@@ -196,7 +196,7 @@ pub fn form_sets(required: [List<Int>], max_spread: Int, optional: [List<Int>] =
   check_input(required, max_spread, optional)
 
   picks = choose_members(required, max_spread)
-  spans = picks.map(set => span_of(required, set))
+  spans = spans_of(required, picks, proof_only(max_spread))
   sets = with_optional_items(picks, spans, optional, max_spread)
 
   spare = spare_times(required, sets)

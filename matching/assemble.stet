@@ -1,10 +1,12 @@
 // Gives each optional list its turn, and puts the finished sets together.
 
-import ../rules { are_within, has_item_at, moves_forward, optional_column, required_members }
+import ../rules {
+  all_ascending, are_within, has_item_at, moves_forward, optional_column, required_members,
+}
 import ../timesets { TimeSet }
 import ./attach { attachments, widened }
 import ./picks { Picks }
-import ./span { Span }
+import ./span { Span, are_in_order }
 
 pub fn with_optional_items(
   picks: [Picks],
@@ -13,7 +15,7 @@ pub fn with_optional_items(
   max_spread: Int,
 ) -> List<TimeSet> {
   proved require required_spans.size == picks.size
-  proved require every span in required_spans { span.latest - span.earliest <= max_spread }
+  proved require are_in_order(required_spans, max_spread) and all_ascending(optional)
   claim required_members(result) == picks
   claim every at, set in result {
     set.spread <= max_spread
@@ -31,6 +33,7 @@ pub fn with_optional_items(
   var spans = copy required_spans, attached = List<List<Size?>>()
   for list, times in optional {
     invariant spans.size == picks.size and attached.size == list
+    invariant are_in_order(spans, max_spread)
     invariant every items in attached { items.size == picks.size and moves_forward(items) }
     invariant every at, span in spans {
       span.latest - span.earliest <= max_spread
@@ -45,7 +48,7 @@ pub fn with_optional_items(
 
     items = attachments(spans, times, max_spread)
     spec before = spans
-    spans = widened(spans, times, items)
+    spans = widened(spans, times, items, proof_only(max_spread))
     prove every at, span in spans {
       is_stretched(
         required_spans[at],

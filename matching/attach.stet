@@ -1,56 +1,71 @@
 // Attaches the items of an optional list to sets that are already formed.
 //
-// The searches here rely on the spans being in order: neither end of one is earlier than the same
-// end of the one before. Attaching keeps them so, because an item that would stretch a set past a
-// neighbor with no item is closer to that neighbor, and goes there.
+// The searches here rely on the spans being in order. Attaching keeps them so, because an item that
+// would stretch a set past a neighbor with no item is closer to that neighbor, and goes there.
 
-import ../rules { moves_forward }
-import ./span { Span }
+part attach_proofs
+
+import ../attachment_rules { are_valid_pairs, can_attach, precedes }
+import ../rules { is_ascending, moves_forward }
+import ./span { Span, are_in_order, is_no_later, neighbors_give_order }
 
 // A set, and the item that's attached to it.
-data Pair { set: Int, item: Int }
+pub data Pair { set: Int, item: Int }
 
 // Returns each set's item, if it gets one. As many sets as possible do, and then each pair is made
-// as close as the pairs beside it allow, from the last one back, just as sets are tightened.
+// as close as the pairs beside it allow.
 pub fn attachments(spans: [Span], times: [Int], max_spread: Int) -> List<Size?> {
-  claim result.size == spans.size and moves_forward(result)
-  claim every set in 0..spans.size {
-    if result[set] is some(item) { can_attach(spans, times, max_spread, set, item) }
-  }
+  proved require are_in_order(spans, max_spread) and is_ascending(times)
+  claim can_attach_all(spans, times, max_spread, result) and moves_forward(result)
+  claim passes_no_neighbor(spans, times, result)
 
-  var items: List<Size?> = List.filled(spans.size, none)
-  var next = Pair { set: spans.size, item: times.size }
   earliest = earliest_pairs(spans, times, max_spread)
-  for first in reverse earliest {
-    invariant every set in 0..spans.size {
-      if items[set] is some(item) {
-        set >= next.set and item >= next.item and can_attach(spans, times, max_spread, set, item)
-      }
-    }
-
-    next = closest_pair(spans, times, max_spread, first, next)
-    items[next.set] = next.item
-  }
-
+  pairs = brought_closer(spans, times, max_spread, earliest)
+  proof all_precede(spans, times, max_spread, pairs)
+  items = items_by_set(pairs, spans.size)
+  proof neighbors_are_not_passed(spans, times, max_spread, earliest, pairs, items)
   items
 }
 
 // Returns the spans that the sets have with those items attached.
-pub fn widened(spans: [Span], times: [Int], items: [Size?]) -> List<Span> {
+pub fn widened(
+  spans: [Span],
+  times: [Int],
+  items: [Size?],
+  max_spread: ProofOnly<Int>,
+) -> List<Span> {
+  proved require are_in_order(spans, max_spread) and is_ascending(times)
+  proved require can_attach_all(spans, times, max_spread, items) and moves_forward(items)
+  proved require passes_no_neighbor(spans, times, items)
+  claim are_in_order(result, max_spread) by { neighbors_give_order(result, max_spread) }
+
   List.filled_by(spans.size, set => {
     if items[set] is some(item) { spans[set].including(times[item]) } else { spans[set] }
   })
 }
 
 fn earliest_pairs(spans: [Span], times: [Int], max_spread: Int) -> List<Pair> {
-  claim every pair in result { can_attach(spans, times, max_spread, pair.set, pair.item) }
-  claim every at in 1..result.size {
-    result[at - 1].set < result[at].set and result[at - 1].item < result[at].item
-  }
+  proved require are_in_order(spans, max_spread) and is_ascending(times)
+  claim are_earliest_pairs(spans, times, max_spread, result)
 
   var pairs = List<Pair>(), item: Size = 0
   for set, span in spans {
-    while item < times.size and span.is_too_late_for(times[item], max_spread) { item += 1 }
+    invariant are_valid_pairs(spans, times, max_spread, pairs)
+    invariant pairs.size == 0
+      or (pairs[pairs.size - 1].set < set and pairs[pairs.size - 1].item < item)
+    invariant every at in 0..pairs.size {
+      skips_no_pair(spans, times, max_spread, pairs, at, pairs[at])
+    }
+
+    invariant skips_no_pair(spans, times, max_spread, pairs, pairs.size, Pair { set, item })
+
+    while item < times.size and span.is_too_late_for(times[item], max_spread) {
+      invariant pairs.size == 0 or pairs[pairs.size - 1].item < item
+      invariant skips_no_pair(spans, times, max_spread, pairs, pairs.size, Pair { set, item })
+
+      item += 1
+    }
+
     if item < times.size and span.admits(times[item], max_spread) {
       pairs.push(Pair { set, item })
       item += 1
@@ -60,19 +75,68 @@ fn earliest_pairs(spans: [Span], times: [Int], max_spread: Int) -> List<Pair> {
   pairs
 }
 
+// Works from the last pair back, just as sets are tightened.
+fn brought_closer(spans: [Span], times: [Int], max_spread: Int, earliest: [Pair]) -> List<Pair> {
+  proved require are_in_order(spans, max_spread) and is_ascending(times)
+  proved require are_earliest_pairs(spans, times, max_spread, earliest)
+  claim are_settled(spans, times, max_spread, earliest, result)
+
+  var pairs = copy earliest, end = Pair { set: spans.size, item: times.size }
+  for at in reverse 0..pairs.size {
+    invariant pairs.size == earliest.size and end == pair_or_end(spans, times, pairs, at)
+    invariant every done in at..pairs.size {
+      is_settled(
+        spans,
+        times,
+        max_spread,
+        earliest[done],
+        pairs[done],
+        pair_or_end(spans, times, pairs, done + 1),
+      )
+    }
+
+    end = closest_pair(spans, times, max_spread, earliest[at], end)
+    pairs[at] = end
+  }
+
+  pairs
+}
+
+fn items_by_set(pairs: [Pair], sets: Size) -> List<Size?> {
+  proved require are_ascending_pairs(pairs)
+  proved require every pair in pairs { 0 <= pair.set < sets and 0 <= pair.item <= Size.largest() }
+  claim result.size == sets and has_just(result, pairs)
+
+  var items: List<Size?> = List.filled(sets, none)
+  for at, pair in pairs {
+    invariant items.size == sets and has_just(items, pairs[..at])
+
+    items[pair.set] = pair.item
+  }
+
+  items
+}
+
 // Returns the closest pair from `first` up to, but not including, `end`. It has the set or the item
 // of `first`, since otherwise there would be room for one more pair than is possible.
 fn closest_pair(spans: [Span], times: [Int], max_spread: Int, first: Pair, end: Pair) -> Pair {
+  proved require are_in_order(spans, max_spread) and is_ascending(times)
   proved require can_attach(spans, times, max_spread, first.set, first.item)
   proved require first.set < end.set <= spans.size and first.item < end.item <= times.size
-  claim first.set <= result.set < end.set and first.item <= result.item < end.item
-  claim can_attach(spans, times, max_spread, result.set, result.item)
+  proved require has_no_pair_between(spans, times, max_spread, first, end)
+  claim is_settled(spans, times, max_spread, first, result, end)
 
   // The first item that's after the set's middle, and the first set whose middle is after the item.
   // The closest is one of those, or comes just before one.
   (span, time) = (spans[first.set], times[first.item])
   item = first.item + times[first.item..end.item].partition_point(each => span.offset_of(each) <= 0)
   set = first.set + spans[first.set..end.set].partition_point(each => each.offset_of(time) >= 0)
+  prove every other in first.item..end.item {
+    (other < item) == (span.offset_of(times[other]) <= 0)
+  }
+
+  prove every other in first.set..end.set { (other < set) == (spans[other].offset_of(time) >= 0) }
+
   candidates = [
     Pair { set: first.set, item: item - 1 },
     Pair { set: first.set, item },
@@ -89,6 +153,15 @@ fn closest_pair(spans: [Span], times: [Int], max_spread: Int, first: Pair, end: 
     if distance(spans, times, pair) <= distance(spans, times, best) { best = pair }
   }
 
+  // If the item were later than the next set, that set would have room for it, and be no further.
+  spec moved = Pair { set: best.set + 1, item: best.item }
+  prove if moved.set < end.set and times[best.item] > spans[moved.set].latest {
+    can_attach(spans, times, max_spread, moved.set, moved.item)
+      and best.item == first.item
+      and moved.set < set
+      and can_attach(spans, times, max_spread, set - 1, first.item)
+  }
+
   best
 }
 
@@ -100,8 +173,21 @@ fn distance(spans: [Span], times: [Int], pair: Pair) -> i128 {
   spans[pair.set].offset_of(times[pair.item]).abs()
 }
 
-pub spec fn can_attach(spans: [Span], times: [Int], max_spread: Int, set: Int, item: Int) -> Bool {
-  0 <= set < spans.size
-    and 0 <= item < times.size
-    and max(spans[set].latest, times[item]) - min(spans[set].earliest, times[item]) <= max_spread
+pub spec fn can_attach_all(spans: [Span], times: [Int], max_spread: Int, items: [Size?]) -> Bool {
+  items.size == spans.size and every set in 0..spans.size {
+    if items[set] is some(item) { can_attach(spans, times, max_spread, set, item) }
+  }
+}
+
+// No item stretches its set past a neighbor that has no item.
+pub spec fn passes_no_neighbor(spans: [Span], times: [Int], items: [Size?]) -> Bool {
+  items.size == spans.size and every set in 0..spans.size {
+    if items[set] is some(item) {
+      item < times.size
+        and (if set > 0 and items[set - 1] is none { spans[set - 1].earliest <= times[item] })
+        and (if set + 1 < spans.size and items[set + 1] is none {
+          times[item] <= spans[set + 1].latest
+        })
+    }
+  }
 }

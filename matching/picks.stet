@@ -1,7 +1,7 @@
 // One item from each required list, whether or not they're close enough to be a set.
 
-import ../rules { has_one_from_each }
-import ./span { Span }
+import ../rules { all_ascending, are_valid, has_one_from_each }
+import ./span { Span, are_in_order, is_no_later, neighbors_give_order }
 
 // `picks[list]` is an index into `lists[list]`.
 pub type Picks = List<Size>
@@ -32,6 +32,15 @@ pub fn span_of(lists: [List<Int>], picks: [Size]) -> Span {
   }
 
   Span { earliest, latest }
+}
+
+pub fn spans_of(lists: [List<Int>], sets: [Picks], max_spread: ProofOnly<Int>) -> List<Span> {
+  proved require lists.size > 0 and all_ascending(lists) and are_valid(lists, sets, max_spread)
+  claim result.size == sets.size
+  claim every at in 0..sets.size { is_span_of(lists, sets[at], result[at]) }
+  claim are_in_order(result, max_spread) by { neighbors_give_order(result, max_spread) }
+
+  sets.map(picks => span_of(lists, picks))
 }
 
 pub spec fn is_span_of(lists: [List<Int>], picks: [Size], span: Span) -> Bool {
