@@ -1,6 +1,8 @@
 // The terms for claims about optional items. Like those in rules.stet, they're never compiled, and
 // call none of the code that they judge.
 
+import ./timesets { TimeSet }
+import ./rules { has_one_from_each, optional_column }
 import ./matching/attach { Pair }
 import ./matching/span { Span }
 
@@ -22,4 +24,77 @@ pub spec fn are_valid_pairs(spans: [Span], times: [Int], max_spread: Int, pairs:
   (every at in 0..pairs.size {
     can_attach(spans, times, max_spread, pairs[at].set, pairs[at].item)
   }) and every at in 1..pairs.size { precedes(pairs[at - 1], pairs[at]) }
+}
+
+// There's no valid way to give more sets an item.
+pub spec fn is_attached_most(spans: [Span], times: [Int], max_spread: Int, items: [Size?]) -> Bool {
+  every rival: List<Pair> {
+    if are_valid_pairs(spans, times, max_spread, rival) {
+      rival.size <= items.count(item => item is not none)
+    }
+  }
+}
+
+// The span of each set's required members.
+pub spec fn required_spans(required: [List<Int>], sets: [TimeSet]) -> [Span] {
+  sets.map(set => required_span(required, set.required))
+}
+
+pub spec fn required_span(required: [List<Int>], picks: [Size]) -> Span {
+  if not has_one_from_each(required, picks) { return Span { earliest: 0, latest: 0 } }
+  times = range_list(0, required.size).map(list => required[list][picks[list]])
+  Span { earliest: times.min() else 0, latest: times.max() else 0 }
+}
+
+// What those spans become with the sets' members from the optional lists before this one.
+pub spec fn spans_before(
+  spans: [Span],
+  optional: [List<Int>],
+  sets: [TimeSet],
+  list: Int,
+) -> [Span] {
+  if list <= 0 or list > optional.size { return spans }
+  with_items(
+    spans_before(spans, optional, sets, list - 1),
+    optional[list - 1],
+    optional_column(sets, list - 1),
+  )
+}
+
+pub spec fn with_items(spans: [Span], times: [Int], items: [Size?]) -> [Span] {
+  range_list(0, spans.size).map(set => {
+    if set < items.size and items[set] is some(item) and item < times.size {
+      with_member(spans[set], times[item])
+    } else {
+      spans[set]
+    }
+  })
+}
+
+spec fn with_member(span: Span, time: Int) -> Span {
+  // A proof's numbers have no limit, though no caller can pass a time outside this range.
+  if not (Int.min_value() <= time <= Int.max_value()) { return span }
+  Span { earliest: min(span.earliest, time), latest: max(span.latest, time) }
+}
+
+// Each optional list is attached as well as it can be, given those before it.
+pub spec fn are_best_attached(
+  spans: [Span],
+  optional: [List<Int>],
+  sets: [TimeSet],
+  max_spread: Int,
+) -> Bool {
+  every list in 0..optional.size {
+    is_best_attached(
+      spans_before(spans, optional, sets, list),
+      optional[list],
+      max_spread,
+      optional_column(sets, list),
+    )
+  }
+}
+
+pub spec fn is_best_attached(spans: [Span], times: [Int], max_spread: Int, items: [Size?]) -> Bool {
+  opaque
+  is_attached_most(spans, times, max_spread, items)
 }

@@ -5,6 +5,7 @@
 
 pub module
 
+import ./attachment_rules { are_best_attached, required_spans }
 import ./matching/no_more_sets { spare_items_form_no_set }
 import ./matching/assemble { with_optional_items }
 import ./matching/earliest { earliest_sets }
@@ -148,6 +149,11 @@ pub fn form_sets(required: [List<Int>], max_spread: Int, optional: [List<Int>] =
     every list in 0..optional.size { moves_forward(optional_column(result.sets, list)) }
   }
 
+  // Each optional list is attached to as many sets as the lists before it leave room for.
+  claim if succeeds {
+    are_best_attached(required_spans(required, result.sets), optional, result.sets, max_spread)
+  }
+
   // Every item is either in a set or a leftover, and never both.
   claim if succeeds {
     every list, times in required {
@@ -198,6 +204,7 @@ pub fn form_sets(required: [List<Int>], max_spread: Int, optional: [List<Int>] =
   picks = choose_members(required, max_spread)
   spans = spans_of(required, picks, proof_only(max_spread))
   sets = with_optional_items(picks, spans, optional, max_spread)
+  prove spans == required_spans(required, sets)
 
   spare = spare_times(required, sets)
   proof spare_items_form_no_set(required, sets, max_spread)

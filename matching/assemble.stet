@@ -1,5 +1,6 @@
 // Gives each optional list its turn, and puts the finished sets together.
 
+import ../attachment_rules { are_best_attached, is_best_attached, spans_before, with_items }
 import ../rules {
   all_ascending, are_within, has_item_at, moves_forward, optional_column, required_members,
 }
@@ -29,9 +30,16 @@ pub fn with_optional_items(
   }
 
   claim every list in 0..optional.size { moves_forward(optional_column(result, list)) }
+  claim are_best_attached(required_spans, optional, result, max_spread)
 
   var spans = copy required_spans, attached = List<List<Size?>>()
+  spec var history: [List<Span>] = [copy required_spans]
   for list, times in optional {
+    invariant is_history(history, required_spans, optional, attached) and history[list] == spans
+    invariant every done in 0..list {
+      is_best_attached(history[done], optional[done], max_spread, attached[done])
+    }
+
     invariant spans.size == picks.size and attached.size == list
     invariant are_in_order(spans, max_spread)
     invariant every items in attached { items.size == picks.size and moves_forward(items) }
@@ -72,14 +80,57 @@ pub fn with_optional_items(
     }
 
     attached.push(items)
+    spec history = history + [spans]
   }
 
-  List.filled_by(picks.size, at => TimeSet {
+  sets = List.filled_by(picks.size, at => TimeSet {
     required: picks[at],
     optional: attached.map(items => items[at]),
     earliest: spans[at].earliest,
     spread: Int(spans[at].spread()),
   })
+
+  prove every list in 0..optional.size { optional_column(sets, list) == attached[list] }
+  prove every list in 0..optional.size {
+    spans_before(required_spans, optional, sets, list) == history[list]
+  } by {
+    history_is_spans_before(history, required_spans, optional, attached, sets, list)
+  }
+
+  sets
+}
+
+// `history` has the spans as they were at first, and after each list that's been attached.
+spec fn is_history(
+  history: [List<Span>],
+  first: [Span],
+  optional: [List<Int>],
+  attached: [List<Size?>],
+) -> Bool {
+  history.size == attached.size + 1
+    and attached.size <= optional.size
+    and history[0] == first
+    and every list in 0..attached.size {
+      history[list + 1] == with_items(history[list], optional[list], attached[list])
+    }
+}
+
+proof fn history_is_spans_before(
+  history: [List<Span>],
+  first: [Span],
+  optional: [List<Int>],
+  attached: [List<Size?>],
+  sets: [TimeSet],
+  list: Int,
+) {
+  require is_history(history, first, optional, attached), 0 <= list <= attached.size
+  require every each in 0..attached.size { optional_column(sets, each) == attached[each] }
+  claim spans_before(first, optional, sets, list) == history[list]
+  decreases list
+
+  if list > 0 {
+    history_is_spans_before(history, first, optional, attached, sets, list - 1)
+  }
 }
 
 spec fn row(attached: [List<Size?>], at: Int) -> [Size?] {

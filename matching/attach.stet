@@ -5,7 +5,9 @@
 
 part attach_proofs
 
-import ../attachment_rules { are_valid_pairs, can_attach, precedes }
+import ../attachment_rules {
+  are_valid_pairs, can_attach, is_attached_most, is_best_attached, precedes, with_items,
+}
 import ../rules { is_ascending, moves_forward }
 import ./span { Span, are_in_order, is_no_later, neighbors_give_order }
 
@@ -18,12 +20,14 @@ pub fn attachments(spans: [Span], times: [Int], max_spread: Int) -> List<Size?> 
   proved require are_in_order(spans, max_spread) and is_ascending(times)
   claim can_attach_all(spans, times, max_spread, result) and moves_forward(result)
   claim passes_no_neighbor(spans, times, result)
+  claim is_best_attached(spans, times, max_spread, result)
 
   earliest = earliest_pairs(spans, times, max_spread)
   pairs = brought_closer(spans, times, max_spread, earliest)
   proof all_precede(spans, times, max_spread, pairs)
   items = items_by_set(pairs, spans.size)
   proof neighbors_are_not_passed(spans, times, max_spread, earliest, pairs, items)
+  proof none_has_more_pairs(spans, times, max_spread, earliest, items)
   items
 }
 
@@ -37,6 +41,7 @@ pub fn widened(
   proved require are_in_order(spans, max_spread) and is_ascending(times)
   proved require can_attach_all(spans, times, max_spread, items) and moves_forward(items)
   proved require passes_no_neighbor(spans, times, items)
+  claim result == with_items(spans, times, items)
   claim are_in_order(result, max_spread) by { neighbors_give_order(result, max_spread) }
 
   List.filled_by(spans.size, set => {
@@ -106,10 +111,12 @@ fn items_by_set(pairs: [Pair], sets: Size) -> List<Size?> {
   proved require are_ascending_pairs(pairs)
   proved require every pair in pairs { 0 <= pair.set < sets and 0 <= pair.item <= Size.largest() }
   claim result.size == sets and has_just(result, pairs)
+  claim result.count(item => item is not none) == pairs.size
 
   var items: List<Size?> = List.filled(sets, none)
   for at, pair in pairs {
     invariant items.size == sets and has_just(items, pairs[..at])
+    invariant items.count(item => item is not none) == at
 
     items[pair.set] = pair.item
   }

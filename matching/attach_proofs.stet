@@ -159,3 +159,44 @@ proof fn neighbors_are_not_passed(
     }
   }
 }
+
+// If a rival had another pair, that one could come after the earliest pairs too.
+proof fn none_has_more_pairs(
+  spans: [Span],
+  times: [Int],
+  max_spread: Int,
+  earliest: [Pair],
+  items: [Size?],
+) {
+  require are_earliest_pairs(spans, times, max_spread, earliest)
+  require items.count(item => item is not none) == earliest.size
+  claim is_attached_most(spans, times, max_spread, items)
+
+  prove every rival: List<Pair> {
+    if are_valid_pairs(spans, times, max_spread, rival) { rival.size <= earliest.size }
+  } by {
+    if rival.size > earliest.size {
+      stays_ahead(spans, times, max_spread, earliest, rival, earliest.size)
+    }
+  }
+}
+
+proof fn stays_ahead(
+  spans: [Span],
+  times: [Int],
+  max_spread: Int,
+  earliest: [Pair],
+  rival: [Pair],
+  count: Int,
+) {
+  require are_earliest_pairs(spans, times, max_spread, earliest)
+  require are_valid_pairs(spans, times, max_spread, rival),
+    0 <= count <= earliest.size,
+    count < rival.size
+  claim comes_after(earliest, count, rival[count])
+  decreases count
+
+  if count > 0 {
+    stays_ahead(spans, times, max_spread, earliest, rival, count - 1)
+  }
+}

@@ -1,5 +1,6 @@
 // One item from each required list, whether or not they're close enough to be a set.
 
+import ../attachment_rules { required_span }
 import ../rules { all_ascending, are_valid, has_one_from_each }
 import ./span { Span, are_in_order, is_no_later, neighbors_give_order }
 
@@ -38,6 +39,7 @@ pub fn spans_of(lists: [List<Int>], sets: [Picks], max_spread: ProofOnly<Int>) -
   proved require lists.size > 0 and all_ascending(lists) and are_valid(lists, sets, max_spread)
   claim result.size == sets.size
   claim every at in 0..sets.size { is_span_of(lists, sets[at], result[at]) }
+  claim every at in 0..sets.size { result[at] == required_span(lists, sets[at]) }
   claim are_in_order(result, max_spread) by { neighbors_give_order(result, max_spread) }
 
   sets.map(picks => span_of(lists, picks))
