@@ -35,6 +35,40 @@ pub spec fn is_attached_most(spans: [Span], times: [Int], max_spread: Int, items
   }
 }
 
+// Twice the distance from the middle of the set to the item, so that nothing has to be rounded.
+pub spec fn from_middle(spans: [Span], times: [Int], set: Int, item: Int) -> Int {
+  if not (0 <= set < spans.size and 0 <= item < times.size) { return 0 }
+  (2 * times[item] - spans[set].earliest - spans[set].latest).abs()
+}
+
+// Whether this pair could replace a set's attachment without moving any of the others.
+pub spec fn could_replace(items: [Size?], set: Int, pair: Pair) -> Bool {
+  every other in 0..items.size {
+    if items[other] is some(item) {
+      (if other < set { other < pair.set and item < pair.item })
+        and (if other > set { other > pair.set and item > pair.item })
+    }
+  }
+}
+
+// No attachment could be closer, by another item or another set, unless one beside it moved.
+pub spec fn is_attached_closest(
+  spans: [Span],
+  times: [Int],
+  max_spread: Int,
+  items: [Size?],
+) -> Bool {
+  every set in 0..items.size {
+    every other: Pair {
+      if items[set] is some(item)
+          and can_attach(spans, times, max_spread, other.set, other.item)
+          and could_replace(items, set, other) {
+        from_middle(spans, times, set, item) <= from_middle(spans, times, other.set, other.item)
+      }
+    }
+  }
+}
+
 // The span of each set's required members.
 pub spec fn required_spans(required: [List<Int>], sets: [TimeSet]) -> [Span] {
   sets.map(set => required_span(required, set.required))
@@ -97,4 +131,5 @@ pub spec fn are_best_attached(
 pub spec fn is_best_attached(spans: [Span], times: [Int], max_spread: Int, items: [Size?]) -> Bool {
   opaque
   is_attached_most(spans, times, max_spread, items)
+    and is_attached_closest(spans, times, max_spread, items)
 }

@@ -149,7 +149,8 @@ pub fn form_sets(required: [List<Int>], max_spread: Int, optional: [List<Int>] =
     every list in 0..optional.size { moves_forward(optional_column(result.sets, list)) }
   }
 
-  // Each optional list is attached to as many sets as the lists before it leave room for.
+  // Each optional list is attached to as many sets as the lists before it leave room for, and
+  // none of its items could be closer to a set's middle, unless one beside it moved.
   claim if succeeds {
     are_best_attached(required_spans(required, result.sets), optional, result.sets, max_spread)
   }

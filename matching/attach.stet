@@ -6,7 +6,8 @@
 part attach_proofs
 
 import ../attachment_rules {
-  are_valid_pairs, can_attach, is_attached_most, is_best_attached, precedes, with_items,
+  are_valid_pairs, can_attach, could_replace, from_middle, is_attached_closest, is_attached_most,
+  is_best_attached, precedes, with_items,
 }
 import ../rules { is_ascending, moves_forward }
 import ./span { Span, are_in_order, is_no_later, neighbors_give_order }
@@ -28,6 +29,7 @@ pub fn attachments(spans: [Span], times: [Int], max_spread: Int) -> List<Size?> 
   items = items_by_set(pairs, spans.size)
   proof neighbors_are_not_passed(spans, times, max_spread, earliest, pairs, items)
   proof none_has_more_pairs(spans, times, max_spread, earliest, items)
+  proof none_is_closer(spans, times, max_spread, earliest, pairs, items)
   items
 }
 
@@ -158,6 +160,29 @@ fn closest_pair(spans: [Span], times: [Int], max_spread: Int, first: Pair, end: 
 
     // The later candidate has to win a tie, or the spans could end up out of order.
     if distance(spans, times, pair) <= distance(spans, times, best) { best = pair }
+  }
+
+  // Of the pairs with `first`'s set or its item, none is closer than the candidate on its side.
+  prove every other in first.item..end.item {
+    if can_attach(spans, times, max_spread, first.set, other) {
+      from_middle(spans, times, best.set, best.item) <= from_middle(spans, times, first.set, other)
+    }
+  } by {
+    prove can_attach(
+      spans,
+      times,
+      max_spread,
+      first.set,
+      if other < item { item - 1 } else { item },
+    )
+  }
+
+  prove every other in first.set..end.set {
+    if can_attach(spans, times, max_spread, other, first.item) {
+      from_middle(spans, times, best.set, best.item) <= from_middle(spans, times, other, first.item)
+    }
+  } by {
+    prove can_attach(spans, times, max_spread, if other < set { set - 1 } else { set }, first.item)
   }
 
   // If the item were later than the next set, that set would have room for it, and be no further.

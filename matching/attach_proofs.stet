@@ -86,6 +86,14 @@ spec fn is_settled(
     and precedes(pair, end)
     and (pair.set == first.set or spans[pair.set - 1].earliest <= times[pair.item])
     and (pair.set + 1 == end.set or times[pair.item] <= spans[pair.set + 1].latest)
+    and every other: Pair {
+      if is_at_or_after(other, first)
+          and precedes(other, end)
+          and can_attach(spans, times, max_spread, other.set, other.item) {
+        from_middle(spans, times, pair.set, pair.item)
+          <= from_middle(spans, times, other.set, other.item)
+      }
+    }
 }
 
 spec fn are_settled(
@@ -198,5 +206,35 @@ proof fn stays_ahead(
 
   if count > 0 {
     stays_ahead(spans, times, max_spread, earliest, rival, count - 1)
+  }
+}
+
+// Whatever could replace a pair is in the range that was searched for it.
+proof fn none_is_closer(
+  spans: [Span],
+  times: [Int],
+  max_spread: Int,
+  earliest: [Pair],
+  pairs: [Pair],
+  items: [Size?],
+) {
+  require are_earliest_pairs(spans, times, max_spread, earliest)
+  require are_settled(spans, times, max_spread, earliest, pairs), has_just(items, pairs)
+  require spans.size <= Int.max_value(), times.size <= Int.max_value()
+  claim is_attached_closest(spans, times, max_spread, items)
+
+  prove every at in 0..pairs.size {
+    every other: Pair {
+      if can_attach(spans, times, max_spread, other.set, other.item)
+          and could_replace(items, pairs[at].set, other) {
+        from_middle(spans, times, pairs[at].set, pairs[at].item)
+          <= from_middle(spans, times, other.set, other.item)
+      }
+    }
+  } by {
+    prove comes_after(pairs, at, other)
+    prove comes_after(earliest, at, other)
+    prove is_at_or_after(other, earliest[at])
+    prove precedes(other, pair_or_end(spans, times, pairs, at + 1))
   }
 }
