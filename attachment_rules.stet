@@ -1,7 +1,7 @@
 // The terms for claims about optional items. Like those in rules.stet, they're never compiled, and
 // call none of the code that they judge.
 
-import ./timesets { TimeSet }
+import ./timesets { Leftover, Reason, TimeSet }
 import ./rules { has_one_from_each, optional_column }
 import ./matching/attach { Pair }
 import ./matching/span { Span }
@@ -132,4 +132,63 @@ pub spec fn is_best_attached(spans: [Span], times: [Int], max_spread: Int, items
   opaque
   is_attached_most(spans, times, max_spread, items)
     and is_attached_closest(spans, times, max_spread, items)
+}
+
+// No set that has no item from this list has room for one of its unused items.
+pub spec fn leaves_no_room(spans: [Span], times: [Int], max_spread: Int, items: [Size?]) -> Bool {
+  items.size == spans.size and every set in 0..spans.size {
+    every item in 0..times.size {
+      if items[set] is none and not items.has(some(item)) {
+        not has_room(spans[set], times[item], max_spread)
+      }
+    }
+  }
+}
+
+// The span that each set reports, with all of its members.
+pub spec fn whole_spans(sets: [TimeSet]) -> [Span] {
+  sets.map(
+    set => with_member(
+      Span { earliest: set.earliest, latest: set.earliest },
+      set.earliest + set.spread,
+    )
+  )
+}
+
+// The reason is true of an item at this time, given the spans of the sets' required members, and
+// the sets' items from its list.
+pub spec fn is_optional_reason(
+  spans: [Span],
+  items: [Size?],
+  time: Int,
+  max_spread: Int,
+  reason: Reason,
+) -> Bool {
+  any_in_reach = any set in 0..spans.size { has_room(spans[set], time, max_spread) }
+  any_vacant = any set in 0..spans.size {
+    set < items.size and items[set] is none and has_room(spans[set], time, max_spread)
+  }
+
+  match reason {
+    :no_set_in_reach => not any_in_reach
+    :sets_already_served => any_in_reach and not any_vacant
+    :crowded_out => any_vacant
+    :no_partner(_) | :partners_taken(_) | :partners_too_far_apart => false
+  }
+}
+
+pub spec fn has_optional_reason(
+  spans: [Span],
+  sets: [TimeSet],
+  max_spread: Int,
+  leftover: Leftover,
+) -> Bool {
+  leftover.list is :optional(list)
+    and is_optional_reason(
+      spans,
+      optional_column(sets, list),
+      leftover.time,
+      max_spread,
+      leftover.reason,
+    )
 }

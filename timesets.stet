@@ -5,7 +5,9 @@
 
 pub module
 
-import ./attachment_rules { are_best_attached, required_spans }
+import ./attachment_rules {
+  are_best_attached, has_optional_reason, leaves_no_room, required_spans, whole_spans,
+}
 import ./matching/no_more_sets { spare_items_form_no_set }
 import ./matching/assemble { with_optional_items }
 import ./matching/earliest { earliest_sets }
@@ -186,12 +188,31 @@ pub fn form_sets(required: [List<Int>], max_spread: Int, optional: [List<Int>] =
           max_spread,
           leftover.reason,
         )
+      } else {
+        has_optional_reason(
+          required_spans(required, result.sets),
+          result.sets,
+          max_spread,
+          leftover,
+        )
       }
     }
   }
 
   // The unused items couldn't form another set, so any that are in reach are too far apart.
   claim if succeeds { has_no_set(spare_lists(required, result.sets), max_spread) }
+
+  // No unused optional item fits a set that lacks one, so any that's in reach is crowded out.
+  claim if succeeds {
+    every list, times in optional {
+      leaves_no_room(
+        whole_spans(result.sets),
+        times,
+        max_spread,
+        optional_column(result.sets, list),
+      )
+    }
+  }
 
   // The holdups are counted exactly, and the bottleneck is the list that has the most.
   claim if succeeds {

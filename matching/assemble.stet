@@ -1,6 +1,8 @@
 // Gives each optional list its turn, and puts the finished sets together.
 
-import ../attachment_rules { are_best_attached, is_best_attached, spans_before, with_items }
+import ../attachment_rules {
+  are_best_attached, is_best_attached, leaves_no_room, spans_before, whole_spans, with_items,
+}
 import ../rules {
   all_ascending, are_within, has_item_at, moves_forward, optional_column, required_members,
 }
@@ -31,6 +33,9 @@ pub fn with_optional_items(
 
   claim every list in 0..optional.size { moves_forward(optional_column(result, list)) }
   claim are_best_attached(required_spans, optional, result, max_spread)
+  claim every list, times in optional {
+    leaves_no_room(whole_spans(result), times, max_spread, optional_column(result, list))
+  }
 
   var spans = copy required_spans, attached = List<List<Size?>>()
   spec var history: [List<Span>] = [copy required_spans]
@@ -42,6 +47,10 @@ pub fn with_optional_items(
 
     invariant spans.size == picks.size and attached.size == list
     invariant are_in_order(spans, max_spread)
+    invariant every done in 0..list {
+      leaves_no_room(spans, optional[done], max_spread, attached[done])
+    }
+
     invariant every items in attached { items.size == picks.size and moves_forward(items) }
     invariant every at, span in spans {
       span.latest - span.earliest <= max_spread
@@ -90,6 +99,7 @@ pub fn with_optional_items(
     spread: Int(spans[at].spread()),
   })
 
+  prove whole_spans(sets) == spans
   prove every list in 0..optional.size { optional_column(sets, list) == attached[list] }
   prove every list in 0..optional.size {
     spans_before(required_spans, optional, sets, list) == history[list]

@@ -6,8 +6,8 @@
 part attach_proofs
 
 import ../attachment_rules {
-  are_valid_pairs, can_attach, could_replace, from_middle, is_attached_closest, is_attached_most,
-  is_best_attached, precedes, with_items,
+  are_valid_pairs, can_attach, could_replace, from_middle, has_room, is_attached_closest,
+  is_attached_most, is_best_attached, leaves_no_room, precedes, with_items,
 }
 import ../rules { is_ascending, moves_forward }
 import ./span { Span, are_in_order, is_no_later, neighbors_give_order }
@@ -22,6 +22,7 @@ pub fn attachments(spans: [Span], times: [Int], max_spread: Int) -> List<Size?> 
   claim can_attach_all(spans, times, max_spread, result) and moves_forward(result)
   claim passes_no_neighbor(spans, times, result)
   claim is_best_attached(spans, times, max_spread, result)
+  claim leaves_no_room(spans, times, max_spread, result)
 
   earliest = earliest_pairs(spans, times, max_spread)
   pairs = brought_closer(spans, times, max_spread, earliest)
@@ -30,6 +31,7 @@ pub fn attachments(spans: [Span], times: [Int], max_spread: Int) -> List<Size?> 
   proof neighbors_are_not_passed(spans, times, max_spread, earliest, pairs, items)
   proof none_has_more_pairs(spans, times, max_spread, earliest, items)
   proof none_is_closer(spans, times, max_spread, earliest, pairs, items)
+  proof no_room_is_left(spans, times, max_spread, earliest, pairs, items)
   items
 }
 

@@ -238,3 +238,76 @@ proof fn none_is_closer(
     prove precedes(other, pair_or_end(spans, times, pairs, at + 1))
   }
 }
+
+proof fn no_room_is_left(
+  spans: [Span],
+  times: [Int],
+  max_spread: Int,
+  earliest: [Pair],
+  pairs: [Pair],
+  items: [Size?],
+) {
+  require are_in_order(spans, max_spread),
+    is_ascending(times),
+    are_earliest_pairs(spans, times, max_spread, earliest)
+  require are_settled(spans, times, max_spread, earliest, pairs),
+    items.size == spans.size,
+    has_just(items, pairs)
+  require spans.size <= Int.max_value(), times.size <= Int.max_value()
+  claim leaves_no_room(spans, times, max_spread, items)
+
+  prove every set in 0..spans.size {
+    every item in 0..times.size {
+      if items[set] is none and not items.has(some(item)) {
+        not has_room(spans[set], times[item], max_spread)
+      }
+    }
+  } by {
+    if has_room(spans[set], times[item], max_spread) {
+      one_more_comes_after(
+        spans,
+        times,
+        max_spread,
+        earliest,
+        pairs,
+        Pair { set, item },
+        pairs.size,
+      )
+    }
+  }
+}
+
+// An extra pair might cross the others. But it can swap its set or its item with each one that it
+// crosses, and so be carried past them all.
+proof fn one_more_comes_after(
+  spans: [Span],
+  times: [Int],
+  max_spread: Int,
+  earliest: [Pair],
+  pairs: [Pair],
+  extra: Pair,
+  count: Int,
+) {
+  require are_in_order(spans, max_spread),
+    is_ascending(times),
+    are_earliest_pairs(spans, times, max_spread, earliest)
+  require are_settled(spans, times, max_spread, earliest, pairs), 0 <= count <= pairs.size
+  require can_attach(spans, times, max_spread, extra.set, extra.item)
+  require every at in 0..pairs.size { pairs[at].set != extra.set and pairs[at].item != extra.item }
+
+  spec pair = carried_past(pairs, count, extra)
+
+  claim can_attach(spans, times, max_spread, pair.set, pair.item)
+    and comes_after(earliest, count, pair)
+
+  decreases count
+
+  if count > 0 {
+    one_more_comes_after(spans, times, max_spread, earliest, pairs, extra, count - 1)
+  }
+}
+
+spec fn carried_past(pairs: [Pair], count: Int, extra: Pair) -> Pair {
+  if count <= 0 or count > pairs.size { return extra }
+  Pair { set: max(extra.set, pairs[count - 1].set), item: max(extra.item, pairs[count - 1].item) }
+}

@@ -1,12 +1,13 @@
 // Finds the items that are in no set, and says why.
 
+import ../attachment_rules { has_optional_reason, has_room, is_optional_reason }
 import ../rules {
   accounts_for, all_ascending, is_ascending, is_required_reason, reaches, all_reach,
   is_first_out_of_reach, spare_lists, unused_indexes, are_listed_in_order, are_within,
   has_one_from_each, optional_column, required_column,
 }
 import ../timesets { Leftover, ListId, Reason, TimeSet }
-import ./span { Span }
+import ./span { Span, are_in_order, is_no_later }
 
 // Returns the times of each required list's items that are in no set.
 pub fn spare_times(lists: [List<Int>], sets: [TimeSet]) -> List<List<Int>> {
@@ -65,12 +66,13 @@ pub fn optional_leftovers(
   spans: [Span],
   max_spread: Int,
 ) -> List<Leftover> {
-  proved require spans.size == sets.size
+  proved require spans.size == sets.size and are_in_order(spans, max_spread)
   proved require every set in sets {
     are_within(lists, set.optional, set.earliest, set.earliest + set.spread)
   }
 
   claim every leftover in result { leftover.list is :optional(list) and list < lists.size }
+  claim every leftover in result { has_optional_reason(spans, sets, max_spread, leftover) }
   claim are_listed_in_order(result)
   claim every list, times in lists {
     accounts_for(result, :optional(list), times, optional_column(sets, list))
@@ -79,9 +81,11 @@ pub fn optional_leftovers(
   var leftovers = List<Leftover>()
   for list, times in lists {
     invariant every leftover in leftovers { leftover.list is :optional(done) and done < list }
+    invariant every leftover in leftovers { has_optional_reason(spans, sets, max_spread, leftover) }
 
     items = sets.map(set => set.optional[list])
-    vacant = vacant_spans(spans, items)
+    prove items == optional_column(sets, list)
+    vacant = vacant_spans(spans, items, proof_only(max_spread))
     found = leftovers_of(
       :optional(list),
       times,
@@ -142,9 +146,14 @@ fn unused(used: [Size?], size: Size) -> List<Size> {
   indexes
 }
 
-fn vacant_spans(spans: [Span], items: [Size?]) -> List<Span> {
+fn vacant_spans(spans: [Span], items: [Size?], max_spread: ProofOnly<Int>) -> List<Span> {
+  proved require items.size == spans.size and are_in_order(spans, max_spread)
+  claim are_in_order(result, max_spread) and are_the_vacant(result, spans, items, spans.size)
+
   var vacant = List<Span>()
   for set, span in spans {
+    invariant are_in_order(vacant, max_spread) and are_the_vacant(vacant, spans, items, set)
+
     if items[set] is none { vacant.push(span) }
   }
 
@@ -195,6 +204,10 @@ pub fn has_item_in_reach(times: [Int], time: Int, max_spread: Int) -> Bool {
 }
 
 fn any_admits(spans: [Span], time: Int, max_spread: Int) -> Bool {
+  claim if are_in_order(spans, max_spread) {
+    result == any set in 0..spans.size { has_room(spans[set], time, max_spread) }
+  }
+
   at = spans.partition_point(span => i128(time) - span.earliest > max_spread)
   at < spans.size and spans[at].admits(time, max_spread)
 }
@@ -208,4 +221,14 @@ spec fn are_below(used: [Size?], size: Size) -> Bool {
 spec fn are_the_unused(indexes: [Size], used: [Size?], size: Size) -> Bool {
   (every index in indexes { index < size and not used.has(some(index)) })
     and every index in 0..size { used.has(some(index)) or indexes.has(index) }
+}
+
+// Of the first `count` sets, these are the spans of just those that have no item.
+spec fn are_the_vacant(vacant: [Span], spans: [Span], items: [Size?], count: Int) -> Bool {
+  count <= spans.size
+    and count <= items.size
+    and (every span in vacant {
+      any set in 0..count { items[set] is none and spans[set] == span }
+    })
+    and every set in 0..count { items[set] is not none or vacant.has(spans[set]) }
 }
