@@ -71,6 +71,21 @@ pub spec fn are_tight(lists: [List<Int>], sets: [Picks]) -> Bool {
   }
 }
 
+// `other` is no later than `picks` in any list, or else it's wider.
+pub spec fn wins_a_tie(lists: [List<Int>], picks: [Size], other: [Size]) -> Bool {
+  is_at_or_before(other, picks) or every spread: Int {
+    if fits(lists, other, spread) { fits(lists, picks, spread - 1) }
+  }
+}
+
+pub spec fn are_latest_of_ties(lists: [List<Int>], sets: [Picks]) -> Bool {
+  every at in 0..sets.size {
+    every other: Picks {
+      if is_between_neighbors(sets, at, other) { wins_a_tie(lists, sets[at], other) }
+    }
+  }
+}
+
 // Given each set's item from one list, if it has one: a later set has a later item.
 pub spec fn moves_forward(items: [Size?]) -> Bool {
   every later in 0..items.size {

@@ -16,9 +16,10 @@ import ./matching/leftovers { optional_leftovers, required_leftovers, spare_time
 import ./matching/picks { Picks, spans_of }
 import ./matching/tighten { tightened }
 import ./rules {
-  accounts_for, all_ascending, are_holdups, are_listed_in_order, are_tight, are_valid, has_no_set,
-  is_a_list, is_ascending, is_bottleneck, is_measured, is_most_possible, is_required_reason,
-  moves_forward, optional_column, required_column, required_members, spare_lists,
+  accounts_for, all_ascending, are_holdups, are_latest_of_ties, are_listed_in_order, are_tight,
+  are_valid, has_no_set, is_a_list, is_ascending, is_bottleneck, is_measured, is_most_possible,
+  is_required_reason, moves_forward, optional_column, required_column, required_members,
+  spare_lists,
 }
 
 // The items that were matched for one moment.
@@ -129,6 +130,9 @@ pub fn form_sets(required: [List<Int>], max_spread: Int, optional: [List<Int>] =
 
   // No set's required members could be tighter, unless a set beside it moved.
   claim if succeeds { are_tight(required, required_members(result.sets)) }
+
+  // Of equally tight choices, each set is the latest.
+  claim if succeeds { are_latest_of_ties(required, required_members(result.sets)) }
 
   // The required members are chosen without a look at the optional lists.
   claim if succeeds {

@@ -1,8 +1,8 @@
 // Makes each set as tight as the sets beside it allow.
 
 import ../rules {
-  all_ascending, are_tight, are_valid, fits, follows, has_one_from_each, is_ascending,
-  is_at_or_before, is_before, is_between_neighbors, is_no_wider,
+  all_ascending, are_latest_of_ties, are_tight, are_valid, fits, follows, has_one_from_each,
+  is_ascending, is_at_or_before, is_before, is_between_neighbors, is_no_wider, wins_a_tie,
 }
 import ./earliest { are_earliest }
 import ./picks { Picks, earliest_list, span_of }
@@ -15,7 +15,7 @@ pub fn tightened(lists: [List<Int>], earliest: [Picks], max_spread: ProofOnly<In
   proved require are_valid(lists, earliest, max_spread)
     and are_earliest(lists, earliest, max_spread)
   claim result.size == earliest.size and are_valid(lists, result, max_spread)
-  claim are_tight(lists, result)
+  claim are_tight(lists, result) and are_latest_of_ties(lists, result)
 
   var sets = copy earliest
   for at in reverse 0..sets.size {
@@ -26,7 +26,7 @@ pub fn tightened(lists: [List<Int>], earliest: [Picks], max_spread: ProofOnly<In
       every other: Picks {
         if is_at_or_before(earliest[done], other)
             and (done + 1 == sets.size or is_before(other, sets[done + 1])) {
-          is_no_wider(lists, sets[done], other)
+          is_no_wider(lists, sets[done], other) and wins_a_tie(lists, sets[done], other)
         }
       }
     }
@@ -38,12 +38,15 @@ pub fn tightened(lists: [List<Int>], earliest: [Picks], max_spread: ProofOnly<In
   // Whatever fits between a set's neighbors is no earlier than where its search started.
   prove every at in 0..sets.size {
     every other: Picks {
-      if is_between_neighbors(sets, at, other) { is_no_wider(lists, sets[at], other) }
+      if is_between_neighbors(sets, at, other) {
+        is_no_wider(lists, sets[at], other) and wins_a_tie(lists, sets[at], other)
+      }
     }
   } by {
     prove follows(earliest, at, other)
     prove if fits(lists, other, max_spread) { is_at_or_before(earliest[at], other) }
     prove if not fits(lists, other, max_spread) { is_no_wider(lists, sets[at], other) }
+    prove if not fits(lists, other, max_spread) { wins_a_tie(lists, sets[at], other) }
   }
 
   sets
@@ -59,7 +62,9 @@ fn tightest(lists: [List<Int>], first: [Size], end: [Size]) -> Picks {
   claim is_in_range(first, result, end)
   claim is_no_wider(lists, result, first)
   claim every other: Picks {
-    if is_in_range(first, other, end) { is_no_wider(lists, result, other) }
+    if is_in_range(first, other, end) {
+      is_no_wider(lists, result, other) and wins_a_tie(lists, result, other)
+    }
   }
 
   var best = copy first, deadline = span_of(lists, first).latest
@@ -70,9 +75,17 @@ fn tightest(lists: [List<Int>], first: [Size], end: [Size]) -> Picks {
       }
     }
 
+    invariant is_in_range(first, best, end) and ends_by(deadline, lists, best)
+    invariant every other: Picks {
+      if is_in_range(first, other, end) and ends_by(deadline - 1, lists, other) {
+        wins_a_tie(lists, best, other)
+      }
+    }
+
     decreases Int.max_value() - deadline
 
     picks = last_picks_by(deadline, lists, first, end)
+    prove is_at_or_before(best, picks)
     if span_of(lists, picks).spread() <= span_of(lists, best).spread() { best = picks }
 
     list = earliest_list(lists, picks)
@@ -82,6 +95,12 @@ fn tightest(lists: [List<Int>], first: [Size], end: [Size]) -> Picks {
     prove every other: Picks {
       if is_in_range(first, other, end) and other[list] <= picks[list] {
         is_no_wider(lists, best, other)
+      }
+    }
+
+    prove every other: Picks {
+      if is_in_range(first, other, end) and other[list] <= picks[list] {
+        wins_a_tie(lists, best, other)
       }
     }
 
