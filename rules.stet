@@ -14,6 +14,12 @@ pub spec fn all_ascending(lists: [List<Int>]) -> Bool {
   every list in 0..lists.size { is_ascending(lists[list]) }
 }
 
+pub spec fn steps_back_at(lists: [List<Int>], list: Int, index: Int) -> Bool {
+  0 <= list < lists.size
+    and 0 < index < lists[list].size
+    and lists[list][index] < lists[list][index - 1]
+}
+
 pub spec fn has_one_from_each(lists: [List<Int>], picks: [Size]) -> Bool {
   picks.size == lists.size and every list in 0..lists.size { picks[list] < lists[list].size }
 }

@@ -19,7 +19,7 @@ import ./rules {
   accounts_for, all_ascending, are_holdups, are_latest_of_ties, are_listed_in_order, are_tight,
   are_valid, has_no_set, is_a_list, is_ascending, is_bottleneck, is_measured, is_most_possible,
   is_required_reason, moves_forward, optional_column, required_column, required_members,
-  spare_lists,
+  spare_lists, steps_back_at,
 }
 
 // The items that were matched for one moment.
@@ -119,6 +119,12 @@ pub fn form_sets(required: [List<Int>], max_spread: Int, optional: [List<Int>] =
 
   // Only bad input is refused.
   claim succeeds == is_acceptable(required, max_spread, optional)
+
+  // What a refusal says is true.
+  claim if fails :no_required_list { required.size == 0 }
+  claim if fails :negative_spread { max_spread < 0 }
+  claim if fails :unsorted(:required(list), index) { steps_back_at(required, list, index) }
+  claim if fails :unsorted(:optional(list), index) { steps_back_at(optional, list, index) }
 
   // Each set has an item from each required list, and those are within the spread and move forward.
   claim if succeeds {
