@@ -17,9 +17,9 @@ import ./matching/picks { Picks, spans_of }
 import ./matching/tighten { tightened }
 import ./rules {
   accounts_for, all_ascending, are_holdups, are_latest_of_ties, are_listed_in_order, are_tight,
-  are_valid, has_no_set, is_a_list, is_ascending, is_bottleneck, is_measured, is_most_possible,
-  is_required_reason, moves_forward, optional_column, required_column, required_members,
-  spare_lists, steps_back_at,
+  are_valid, has_no_set, is_a_list, is_ascending, is_before, is_bottleneck, is_measured,
+  is_most_possible, is_required_reason, moves_forward, optional_column, required_column,
+  required_members, spare_lists, steps_back_at,
 }
 
 // The items that were matched for one moment.
@@ -237,6 +237,7 @@ pub fn form_sets(required: [List<Int>], max_spread: Int, optional: [List<Int>] =
   spans = spans_of(required, picks, proof_only(max_spread))
   sets = with_optional_items(picks, spans, optional, max_spread)
   prove spans == required_spans(required, sets)
+  proof required_items_move_forward(required, sets, max_spread)
 
   spare = spare_times(required, sets)
   proof spare_items_form_no_set(required, sets, max_spread)
@@ -258,6 +259,10 @@ spec fn is_acceptable(required: [List<Int>], max_spread: Int, optional: [List<In
 
 fn check_input(required: [List<Int>], max_spread: Int, optional: [List<Int>]) fails InputError {
   claim succeeds == is_acceptable(required, max_spread, optional)
+  claim if fails :no_required_list { required.size == 0 }
+  claim if fails :negative_spread { max_spread < 0 }
+  claim if fails :unsorted(:required(list), index) { steps_back_at(required, list, index) }
+  claim if fails :unsorted(:optional(list), index) { steps_back_at(optional, list, index) }
 
   if required.is_empty() { fail :no_required_list }
   if max_spread < 0 { fail :negative_spread }
@@ -278,4 +283,13 @@ fn first_out_of_order(times: [Int]) -> Size? {
   }
 
   none
+}
+
+proof fn required_items_move_forward(required: [List<Int>], sets: [TimeSet], max_spread: Int) {
+  require are_valid(required, required_members(sets), max_spread)
+  claim every list in 0..required.size { moves_forward(required_column(sets, list)) }
+
+  prove every later in 0..sets.size {
+    every earlier in 0..later { is_before(sets[earlier].required, sets[later].required) }
+  }
 }
