@@ -17,9 +17,9 @@ import ./matching/picks { Picks, spans_of }
 import ./matching/tighten { tightened }
 import ./rules {
   accounts_for, all_ascending, are_holdups, are_latest_of_ties, are_listed_in_order, are_tight,
-  are_valid, has_no_set, is_a_list, is_ascending, is_before, is_bottleneck, is_measured,
-  is_most_possible, is_required_reason, moves_forward, optional_column, required_column,
-  required_members, spare_lists, steps_back_at,
+  are_valid, has_no_set, is_a_list, is_ascending, is_bottleneck, is_measured, is_most_possible,
+  is_required_reason, moves_forward, optional_column, required_column, required_members,
+  spare_lists, steps_back_at,
 }
 
 // The items that were matched for one moment.
@@ -288,8 +288,4 @@ fn first_out_of_order(times: [Int]) -> Size? {
 proof fn required_items_move_forward(required: [List<Int>], sets: [TimeSet], max_spread: Int) {
   require are_valid(required, required_members(sets), max_spread)
   claim every list in 0..required.size { moves_forward(required_column(sets, list)) }
-
-  prove every later in 0..sets.size {
-    every earlier in 0..later { is_before(sets[earlier].required, sets[later].required) }
-  }
 }

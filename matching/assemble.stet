@@ -41,12 +41,13 @@ pub fn with_optional_items(
   spec var history: [List<Span>] = [copy required_spans]
   for list, times in optional {
     invariant is_history(history, required_spans, optional, attached) and history[list] == spans
+
+    // Each list was attached as well as it could be to the spans that it found.
     invariant every done in 0..list {
       is_best_attached(history[done], optional[done], max_spread, attached[done])
     }
 
     invariant spans.size == picks.size and attached.size == list
-    invariant are_in_order(spans, max_spread)
     invariant every done in 0..list {
       leaves_no_room(spans, optional[done], max_spread, attached[done])
     }

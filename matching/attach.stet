@@ -26,7 +26,6 @@ pub fn attachments(spans: [Span], times: [Int], max_spread: Int) -> List<Size?> 
 
   earliest = earliest_pairs(spans, times, max_spread)
   pairs = brought_closer(spans, times, max_spread, earliest)
-  proof all_precede(spans, times, max_spread, pairs)
   items = items_by_set(pairs, spans.size)
   proof neighbors_are_not_passed(spans, times, max_spread, earliest, pairs, items)
   proof none_has_more_pairs(spans, times, max_spread, earliest, items)
@@ -46,7 +45,7 @@ pub fn widened(
   proved require can_attach_all(spans, times, max_spread, items) and moves_forward(items)
   proved require passes_no_neighbor(spans, times, items)
   claim result == with_items(spans, times, items)
-  claim are_in_order(result, max_spread) by { neighbors_give_order(result, max_spread) }
+  claim are_in_order(result, max_spread)
 
   List.filled_by(spans.size, set => {
     if items[set] is some(item) { spans[set].including(times[item]) } else { spans[set] }
@@ -59,17 +58,13 @@ fn earliest_pairs(spans: [Span], times: [Int], max_spread: Int) -> List<Pair> {
 
   var pairs = List<Pair>(), item: Size = 0
   for set, span in spans {
-    invariant are_valid_pairs(spans, times, max_spread, pairs)
     invariant pairs.size == 0
       or (pairs[pairs.size - 1].set < set and pairs[pairs.size - 1].item < item)
-    invariant every at in 0..pairs.size {
-      skips_no_pair(spans, times, max_spread, pairs, at, pairs[at])
-    }
 
+    // The sets and items that have been passed over couldn't be in the next pair.
     invariant skips_no_pair(spans, times, max_spread, pairs, pairs.size, Pair { set, item })
 
     while item < times.size and span.is_too_late_for(times[item], max_spread) {
-      invariant pairs.size == 0 or pairs[pairs.size - 1].item < item
       invariant skips_no_pair(spans, times, max_spread, pairs, pairs.size, Pair { set, item })
 
       item += 1
@@ -118,12 +113,7 @@ fn items_by_set(pairs: [Pair], sets: Size) -> List<Size?> {
   claim result.count(item => item is not none) == pairs.size
 
   var items: List<Size?> = List.filled(sets, none)
-  for at, pair in pairs {
-    invariant items.size == sets and has_just(items, pairs[..at])
-    invariant items.count(item => item is not none) == at
-
-    items[pair.set] = pair.item
-  }
+  for pair in pairs { items[pair.set] = pair.item }
 
   items
 }

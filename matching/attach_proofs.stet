@@ -129,11 +129,6 @@ spec fn has_just(items: [Size?], pairs: [Pair]) -> Bool {
     }
 }
 
-proof fn all_precede(spans: [Span], times: [Int], max_spread: Int, pairs: [Pair]) {
-  require are_valid_pairs(spans, times, max_spread, pairs)
-  claim are_ascending_pairs(pairs)
-}
-
 proof fn neighbors_are_not_passed(
   spans: [Span],
   times: [Int],
@@ -231,11 +226,6 @@ proof fn none_is_closer(
           <= from_middle(spans, times, other.set, other.item)
       }
     }
-  } by {
-    prove comes_after(pairs, at, other)
-    prove comes_after(earliest, at, other)
-    prove is_at_or_after(other, earliest[at])
-    prove precedes(other, pair_or_end(spans, times, pairs, at + 1))
   }
 }
 

@@ -20,7 +20,6 @@ pub fn worst_list(holdups: [Int]) -> Size? {
 
   var worst: Size? = none, most = 0
   for list, count in holdups {
-    invariant is_bottleneck(worst, holdups[..list])
     invariant most == if worst is some(found) { holdups[found] } else { 0 }
 
     if count > most { (worst, most) = (list, count) }

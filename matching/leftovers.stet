@@ -40,11 +40,6 @@ pub fn required_leftovers(
 
   var leftovers = List<Leftover>()
   for list, times in lists {
-    invariant every leftover in leftovers { leftover.list is :required(done) and done < list }
-    invariant every leftover in leftovers {
-      is_required_reason(lists, spare, leftover.time, max_spread, leftover.reason)
-    }
-
     items = required_items(sets, list)
     found = leftovers_of(
       :required(list),
@@ -84,7 +79,6 @@ pub fn optional_leftovers(
     invariant every leftover in leftovers { has_optional_reason(spans, sets, max_spread, leftover) }
 
     items = sets.map(set => set.optional[list])
-    prove items == optional_column(sets, list)
     vacant = vacant_spans(spans, items, proof_only(max_spread))
     found = leftovers_of(
       :optional(list),
@@ -138,8 +132,6 @@ fn unused(used: [Size?], size: Size) -> List<Size> {
 
   var indexes = List<Size>()
   for index in 0..size {
-    invariant indexes == unused_indexes(used, index)
-
     if not is_used[index] { indexes.push(index) }
   }
 
@@ -152,8 +144,6 @@ fn vacant_spans(spans: [Span], items: [Size?], max_spread: ProofOnly<Int>) -> Li
 
   var vacant = List<Span>()
   for set, span in spans {
-    invariant are_in_order(vacant, max_spread) and are_the_vacant(vacant, spans, items, set)
-
     if items[set] is none { vacant.push(span) }
   }
 

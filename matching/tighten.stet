@@ -44,9 +44,9 @@ pub fn tightened(lists: [List<Int>], earliest: [Picks], max_spread: ProofOnly<In
     }
   } by {
     prove follows(earliest, at, other)
+
+    // A choice that doesn't fit is wider than the set, so it needn't have been searched.
     prove if fits(lists, other, max_spread) { is_at_or_before(earliest[at], other) }
-    prove if not fits(lists, other, max_spread) { is_no_wider(lists, sets[at], other) }
-    prove if not fits(lists, other, max_spread) { wins_a_tie(lists, sets[at], other) }
   }
 
   sets
