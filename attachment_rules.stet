@@ -1,10 +1,10 @@
 // The terms for claims about optional items. Like those in rules.stet, they're never compiled, and
 // call none of the code that they judge.
 
-import ./timesets { Leftover, Reason, TimeSet }
-import ./rules { has_one_from_each, optional_column }
 import ./matching/attach { Pair }
 import ./matching/span { Span }
+import ./rules { has_one_from_each, optional_column }
+import ./timesets { Leftover, Reason, TimeSet }
 
 // A set with this span would be within the allowed spread with another member at this time.
 pub spec fn has_room(span: Span, time: Int, max_spread: Int) -> Bool {

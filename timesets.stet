@@ -8,11 +8,11 @@ pub module
 import ./attachment_rules {
   are_best_attached, has_optional_reason, leaves_no_room, required_spans, whole_spans,
 }
-import ./matching/no_more_sets { spare_items_form_no_set }
 import ./matching/assemble { with_optional_items }
 import ./matching/earliest { earliest_sets }
 import ./matching/holdups { count_holdups, worst_list }
 import ./matching/leftovers { optional_leftovers, required_leftovers, spare_times }
+import ./matching/no_more_sets { spare_items_form_no_set }
 import ./matching/picks { Picks, spans_of }
 import ./matching/tighten { tightened }
 import ./rules {

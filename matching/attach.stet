@@ -10,7 +10,7 @@ import ../attachment_rules {
   is_attached_most, is_best_attached, leaves_no_room, precedes, with_items,
 }
 import ../rules { is_ascending, moves_forward }
-import ./span { Span, are_in_order, is_no_later, neighbors_give_order }
+import ./span { Span, are_in_order }
 
 // A set, and the item that's attached to it.
 pub data Pair { set: Int, item: Int }

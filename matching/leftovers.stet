@@ -1,13 +1,13 @@
 // Finds the items that are in no set, and says why.
 
-import ../attachment_rules { has_optional_reason, has_room, is_optional_reason }
+import ../attachment_rules { has_optional_reason, has_room }
 import ../rules {
   accounts_for, all_ascending, is_ascending, is_required_reason, reaches, all_reach,
   is_first_out_of_reach, spare_lists, unused_indexes, are_listed_in_order, are_within,
   has_one_from_each, optional_column, required_column,
 }
 import ../timesets { Leftover, ListId, Reason, TimeSet }
-import ./span { Span, are_in_order, is_no_later }
+import ./span { Span, are_in_order }
 
 // Returns the times of each required list's items that are in no set.
 pub fn spare_times(lists: [List<Int>], sets: [TimeSet]) -> List<List<Int>> {

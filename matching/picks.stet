@@ -2,7 +2,7 @@
 
 import ../attachment_rules { required_span }
 import ../rules { all_ascending, are_valid, has_one_from_each }
-import ./span { Span, are_in_order, is_no_later, neighbors_give_order }
+import ./span { Span, are_in_order, neighbors_give_order }
 
 // `picks[list]` is an index into `lists[list]`.
 pub type Picks = List<Size>

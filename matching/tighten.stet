@@ -2,7 +2,7 @@
 
 import ../rules {
   all_ascending, are_latest_of_ties, are_tight, are_valid, fits, follows, has_one_from_each,
-  is_ascending, is_at_or_before, is_before, is_between_neighbors, is_no_wider, wins_a_tie,
+  is_at_or_before, is_before, is_between_neighbors, is_no_wider, wins_a_tie,
 }
 import ./earliest { are_earliest }
 import ./picks { Picks, earliest_list, span_of }
