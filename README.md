@@ -64,20 +64,39 @@ Two items are *in reach* of each other if they're within the allowed spread. A l
 | Optional | `:crowded_out` | Each such set with no item from this list has an optional member that's out of reach. |
 
 ## What's proved
-These hold for every input. The claims are on `form_sets` and in proved.stet, and rules.stet defines their terms.
+These hold for every input. The claims are on `form_sets` and in proved.stet, and rules.stet and attachment_rules.stet define their terms.
+
+**The sets**
 - Each set has one item from each required list, and at most one from each optional list.
 - A set's reported earliest time and spread are exact, and the spread is never more than allowed, counting its optional members.
 - Successive sets move forward in every list, so no item is used twice.
-- The number of sets is the greatest possible, and optional lists never change it.
-- No set's required members could be closer together, unless a set beside it moved.
-- Every item is in a set or among the leftovers, and never both.
-- Only the bad input named above is refused. A call always ends, and never panics, unless memory runs out.
+- The number of sets is the greatest possible.
+- No set's required members could be closer together, unless a set beside it moved. Of equally tight choices, it has the latest.
+
+**Optional lists**
+- They never change the number of sets, or which required items are in them.
+- Each is attached to as many sets as the required members and the optional lists before it leave room for.
+- No attached item could be swapped for one that's closer to its set's middle, or moved to a set whose middle is closer, unless another attachment from its list moved. The middle is that of the members that the set had before that list's turn.
+
+**The report**
+- Every item is in a set or among the leftovers, and never both. The leftovers are real items with their true times, listed once each, list by list and in order.
+- Each leftover's reason is true as the table above gives it, is the first that applies, and names the first list that it could.
+- The unused required items couldn't form another set, and no unused optional item fits a set that lacks one from its list.
+- The holdups and the bottleneck are as described above.
+
+**Refusals**
+- Just the bad input named above is refused, and the fault that a refusal names is really there.
+- A call always ends, and never panics, unless memory runs out.
+
+### Where the proofs stop
+- Tightness and closeness are proved of one set or attachment at a time. Moving several at once might give a smaller total.
+- An optional list doesn't make way for a later one, so the total of all the lists' attachments may not be the greatest possible.
+- They don't say which of two equally close attachments is made, or which fault is named if an input has several.
+- They don't cover printed words, time or memory.
 
 ## What's only tested
-These are compared with brute-force searches and plain counts on small inputs.
-- Optional lists are attached as often and as closely as they can be, and don't change which required items are matched.
-- Each leftover is listed once, in order, with a true reason.
-- The holdups and the bottleneck are right.
-- Of equally tight sets, the latest is taken.
+- The words that each reason and refusal prints as.
+- The example above, which test/readme.sh runs in a new project, and the demo's output.
+- The time taken. test/large.stet runs millions of items in awkward shapes, and fails if one takes over a minute. Memory isn't tested.
 
-Which error a bad input gets is tested by examples, and test/large.stet times inputs of millions of items.
+In case a claim is worded wrongly, the answers are also compared with brute-force searches and plain counts. Those use short lists, up to six required and three optional, with times on both sides of 0. Other tests shift and stretch such inputs to the ends of the Ints, and expect the same matches.
