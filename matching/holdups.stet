@@ -1,6 +1,6 @@
 // Finds the required list that most often held things up.
 
-import ../rules { all_ascending, are_holdups, is_bottleneck }
+import ../rules { all_ascending, are_holdups, count_held_up, is_bottleneck, reaches }
 import ../timesets { Leftover }
 import ./leftovers { has_item_in_reach }
 
@@ -10,9 +10,18 @@ pub fn count_holdups(leftovers: [Leftover], spare: [List<Int>], max_spread: Int)
   proved require all_ascending(spare)
   claim are_holdups(result, leftovers, spare, max_spread)
 
-  spare.map(times => leftovers.count(item => {
-    item.list is :required(_) and not has_item_in_reach(times, item.time, max_spread)
-  }))
+  // Each list goes through all of these, which is faster than going through whole leftovers.
+  var waiting = List<Int>()
+  for at, leftover in leftovers {
+    invariant every times in spare {
+      waiting.count(time => not reaches(times, time, max_spread))
+        == count_held_up(leftovers[..at], times, max_spread)
+    }
+
+    if leftover.list is :required(_) { waiting.push(leftover.time) }
+  }
+
+  spare.map(times => waiting.count(time => not has_item_in_reach(times, time, max_spread)))
 }
 
 pub fn worst_list(holdups: [Int]) -> Size? {
