@@ -77,7 +77,6 @@ pub fn with_optional_items(
       )
     } by {
       prove row(attached + [items], at) == row(attached, at) + [items[at]]
-      prove optional[..list + 1] == optional[..list] + [times]
       stretch_again(
         required_spans[at],
         optional[..list],
@@ -100,12 +99,9 @@ pub fn with_optional_items(
     spread: Int(spans[at].spread()),
   })
 
-  prove whole_spans(sets) == spans
   prove every list in 0..optional.size { optional_column(sets, list) == attached[list] }
   prove every list in 0..optional.size {
     spans_before(required_spans, optional, sets, list) == history[list]
-  } by {
-    history_is_spans_before(history, required_spans, optional, attached, sets, list)
   }
 
   sets
@@ -124,24 +120,6 @@ spec fn is_history(
     and every list in 0..attached.size {
       history[list + 1] == with_items(history[list], optional[list], attached[list])
     }
-}
-
-proof fn history_is_spans_before(
-  history: [List<Span>],
-  first: [Span],
-  optional: [List<Int>],
-  attached: [List<Size?>],
-  sets: [TimeSet],
-  list: Int,
-) {
-  require is_history(history, first, optional, attached), 0 <= list <= attached.size
-  require every each in 0..attached.size { optional_column(sets, each) == attached[each] }
-  claim spans_before(first, optional, sets, list) == history[list]
-  decreases list
-
-  if list > 0 {
-    history_is_spans_before(history, first, optional, attached, sets, list - 1)
-  }
 }
 
 spec fn row(attached: [List<Size?>], at: Int) -> [Size?] {

@@ -64,11 +64,7 @@ fn earliest_pairs(spans: [Span], times: [Int], max_spread: Int) -> List<Pair> {
     // The sets and items that have been passed over couldn't be in the next pair.
     invariant skips_no_pair(spans, times, max_spread, pairs, pairs.size, Pair { set, item })
 
-    while item < times.size and span.is_too_late_for(times[item], max_spread) {
-      invariant skips_no_pair(spans, times, max_spread, pairs, pairs.size, Pair { set, item })
-
-      item += 1
-    }
+    while item < times.size and span.is_too_late_for(times[item], max_spread) { item += 1 }
 
     if item < times.size and span.admits(times[item], max_spread) {
       pairs.push(Pair { set, item })

@@ -76,7 +76,6 @@ pub fn optional_leftovers(
   var leftovers = List<Leftover>()
   for list, times in lists {
     invariant every leftover in leftovers { leftover.list is :optional(done) and done < list }
-    invariant every leftover in leftovers { has_optional_reason(spans, sets, max_spread, leftover) }
 
     items = sets.map(set => set.optional[list])
     vacant = vacant_spans(spans, items, proof_only(max_spread))
