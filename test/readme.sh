@@ -20,3 +20,8 @@ test -s expected.txt
 stet add "$package" local/timesets
 stet run main.stet > printed.txt
 diff expected.txt printed.txt
+
+# Unlike a run, a release proves what the package's code relies on, in the user's project.
+stet release main.stet
+out/main > printed.txt
+diff expected.txt printed.txt
