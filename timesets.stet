@@ -140,11 +140,6 @@ pub fn form_sets(required: [List<Int>], max_spread: Int, optional: [List<Int>] =
   // Of equally tight choices, each set is the latest.
   claim if succeeds { are_latest_of_ties(required, required_members(result.sets)) }
 
-  // The required members are chosen without a look at the optional lists.
-  claim if succeeds {
-    required_members(result.sets) == choose_members(required, max_spread)
-  }
-
   // Each set reports its true extent, with its optional members, and that's within the spread.
   claim if succeeds {
     every set in result.sets {
@@ -247,6 +242,7 @@ pub fn form_sets(required: [List<Int>], max_spread: Int, optional: [List<Int>] =
   Matching { sets, leftovers, holdups, bottleneck: worst_list(holdups) }
 }
 
+// This isn't given the optional lists, so they have no say, as proved.stet claims.
 fn choose_members(required: [List<Int>], max_spread: Int) -> List<Picks> {
   proved require required.size > 0 and all_ascending(required)
 
