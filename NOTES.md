@@ -18,8 +18,8 @@
 - The caller says which lists are optional by passing them apart from the required ones, so a set's required members never have to be unwrapped.
 - Times are Ints in any one unit. They may be negative or repeat, and items with the same time are separate items.
 - A set whose spread equals the allowed spread is allowed.
-- An unsorted list, a negative spread and a call with no required list are refused. An empty list is accepted.
+- A call with no required list, a negative spread and an unsorted list are refused, and the first of those faults is named. The required lists are checked before the optional ones. An empty list is accepted.
 - Of equally tight choices for a set, the latest is taken.
 - Optional lists have no say in which required items are matched.
-- Each optional list is attached to as many sets as the lists before it leave room for. Only then is each of its items brought as close to a set's middle as its neighbors allow.
+- Each optional list is attached to as many sets as the lists before it leave room for. Only then is each of its items brought as close to a set's middle as its neighbors allow. Of an earlier and a later time that are equally close, the later is taken.
 - If several required lists could be named in an item's reason, the first is.

@@ -21,6 +21,11 @@ test "an item goes to the set that it's closest to" {
   expect attached([[0, 10, 20]], 30, [[9]]) == [[none], [0], [none]]
 }
 
+test "of two times that are equally close, the later is taken" {
+  expect attached([[5]], 5, [[4, 6]]) == [[1]]
+  expect attached([[4, 6]], 5, [[5]]) == [[none], [0]]
+}
+
 test "of sets at the same time, an early item goes to the first and a late one to the last" {
   expect attached([[5, 5, 5]], 1, [[4]]) == [[0], [none], [none]]
   expect attached([[5, 5, 5]], 1, [[6]]) == [[none], [none], [0]]

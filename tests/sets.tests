@@ -47,6 +47,12 @@ test "bad input is refused" {
   expect form_sets([[1]], 1, optional: [[2, 1]]) fails :unsorted(:optional(0), 1)
 }
 
+test "of several faults, the first is named" {
+  expect form_sets([], -1, optional: [[2, 1]]) fails :no_required_list
+  expect form_sets([[2, 1]], -1) fails :negative_spread
+  expect form_sets([[3, 2, 1], [2, 1]], 1, optional: [[2, 1]]) fails :unsorted(:required(0), 1)
+}
+
 fn check_sets(required: [List<Int>], max_spread: Int) {
   possible = model.possible_sets(required, max_spread)
   sets = form_sets(required, max_spread).sets
