@@ -39,7 +39,7 @@ You pass the items' times, and get back their indexes. A time is any Int, in one
 
 ## How it matches
 1. It forms as many sets as the required lists allow. The number comes before tightness, so it prefers two loose sets to one exact one. Allow no more spread than you can really accept.
-2. It makes each set as tight as the sets beside it allow.
+2. It makes each set as tight as the sets beside it allow, and never loosens one to help others. So if the spread lets a reading pair with the wrong frame, one mistimed reading can leave a long run of sets a frame out.
 3. It attaches each optional list, in the order given, to as many sets as have room for it within the spread. Each item goes as close to a set's middle as its neighbors allow.
 
 The time taken grows about in step with the number of items, however wide the spread, and with the number of required lists. Ten hours of three cameras and a scale, 4.7 million items, takes about 4 seconds.
@@ -51,6 +51,8 @@ The time taken grows about in step with the number of items, however wide the sp
 | `leftovers` | For each unused item, its `list`, `index`, `time` and `reason`. |
 | `holdups` | For each required list, how many unused required items it held up, by having no unused item of its own in reach. |
 | `bottleneck` | The required list with the most holdups, the first in a tie, or none if there were none. |
+
+A list that's much slower than the rest tends to be the bottleneck, even when another has stopped or is out of step. The reasons for the slow list's own leftovers then show which.
 
 Two items are *in reach* of each other if they're within the allowed spread. A leftover gets the first reason that applies.
 

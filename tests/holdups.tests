@@ -15,6 +15,13 @@ test "a fast list that stops is the bottleneck" {
     == 1
 }
 
+test "a slow list can be named when two others are out of step" {
+  matching = form_sets([[0, 40, 80, 120], [20, 60, 100, 140], [40]], 5)
+  expect matching.sets.is_empty()
+  expect matching.holdups == [4, 5, 7] and matching.bottleneck == 2
+  expect matching.leftovers.last()?.reason == :no_partner(1)
+}
+
 test "an empty required list is the bottleneck" {
   matching = form_sets([[1, 2], [], [2]], 5)
   expect matching.holdups == [0, 3, 0] and matching.bottleneck == 1

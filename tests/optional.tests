@@ -40,6 +40,11 @@ test "of two optional items that don't fit together, the first list's is attache
   expect attached([[10]], 5, [[14], [6]]) == [[0, none]]
 }
 
+test "a list doesn't make way for a later one, even with an item that's just as close" {
+  expect attached([[10]], 5, [[6, 14], [6]]) == [[1, none]]
+  expect attached([[10]], 5, [[6], [6, 14]]) == [[0, 0]]
+}
+
 test "optional times can be as far apart as Ints allow" {
   (low, high) = (Int.min_value(), Int.max_value())
   expect attached([[low, high]], high, [[low, low, high], [0]]) == [[1, none], [2, 0]]

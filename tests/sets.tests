@@ -84,6 +84,13 @@ test "a set moves into the room that the next one leaves" {
   expect members([[0, 10, 20, 30], [11, 21, 31]], 15) == [[1, 0], [2, 1], [3, 2]]
 }
 
+// The last frame is 15 early, and so it's a little closer to the wrong partner.
+test "a set isn't loosened to let the ones before it tighten" {
+  cameras: List<List<Int>> = [[0, 33, 66, 99], [31, 64, 82]]
+  expect form_sets(cameras, 33).sets.map(set => set.spread) == [31, 31, 16]
+  expect form_sets(cameras, 20).sets.map(set => set.spread) == [2, 2, 17]
+}
+
 test "tightening can replace every member but one" {
   expect members([[0, 9], [1, 11], [10]], 10) == [[1, 1, 0]]
 }
