@@ -42,7 +42,7 @@ You pass the items' times, and get back their indexes. A time is any Int, in one
 2. It makes each set as tight as the sets beside it allow, and never loosens one to help others. So if the spread lets a reading pair with the wrong frame, one mistimed reading can leave a long run of sets a frame out.
 3. It attaches each optional list, in the order given, to as many sets as have room for it within the spread. Each item goes as close to a set's middle as its neighbors allow.
 
-The time taken grows about in step with the number of items, however wide the spread, and with the number of required lists. Ten hours of three cameras and a scale, 4.7 million items, takes about 4 seconds.
+The time taken grows about in step with the number of items, however wide the spread, and with the number of lists. Ten hours of three cameras and a scale, 4.7 million items, takes about 5 seconds.
 
 ## What it reports
 | Field | What it holds |
@@ -96,9 +96,14 @@ These hold for every input. The claims are on `form_sets` and in proved.stet, an
 - They don't say which of two equally close attachments is made, or which fault is named if an input has several.
 - They don't cover printed words, time or memory.
 
+### In your own program
+Your first release proves the package again, which takes about a minute. Your own claims can then rely on it, including `claim never panics` and `claim terminates`. But Stet rejects a call of `form_sets` under the lines `must not panic` and `must terminate`, which don't use those proofs. `must only panic explicitly` accepts it.
+
 ## What's only tested
 - The words that each reason and refusal prints as.
-- The example above, which test/readme.sh runs in a new project, and the demo's output.
+- Which of two equally close times is attached, and which of several faults is named.
+- The example above, which test/readme.sh runs and releases in a new project, and the demo's output.
+- That another project can prove its own claims from these, which test/importer.sh tries.
 - The time taken. test/large.stet runs millions of items in awkward shapes, and fails if one takes over a minute. Memory isn't tested.
 
 In case a claim is worded wrongly, the answers are also compared with brute-force searches and plain counts. Those use short lists, up to six required and three optional, with times on both sides of 0. Other tests shift and stretch such inputs to the ends of the Ints, and expect the same matches.
