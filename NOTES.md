@@ -1,13 +1,7 @@
 # Notes
 
 ## Open questions about the spec
-- **How tight is "tightens each where neighbors allow"?** Here no set's required members can be closer together while the sets beside it stay as they are. The sum of all the spreads may not be the least possible, and a set is never given up to tighten others.
-  - So one mistimed reading can leave every set before it a frame out. `[0, 33, 66, 99]` and `[31, 64, 82]`, with 33 allowed, give spreads of 31, 31 and 16, where 2, 2 and 17 are possible. With 1,000 such frames, 999 sets have 31 in place of 2.
-  - The alternative is the least total spread, which would loosen one set for the sake of others, and needs a different search.
-- **Does an optional reading count toward the spread?** Here it does, since no set may exceed the allowed spread. So two optional lists can compete for a set's room, and the one that's passed first wins.
-  - It wins even if it has another item that would suit both. For a set at 10, with 5 allowed, `[6, 14]` attaches 14 and crowds out `[6]`. The alternative is to attach all the lists together, for the greatest total.
-- **What is it to "hold things up"?** Here a required list holds up an unused item of another required list when it has no unused item of its own within the allowed spread of that one.
-  - That tends to name the slowest list, even if another is at fault. Cameras at `[0, 40, 80, 120]` and `[20, 60, 100, 140]`, with 5 allowed, can form no set, but a scale at `[40]` is named. The alternative is to name the list that would free the most sets if it were optional.
+None.
 
 ## Rules that must always hold
 1. Every set has one item from each required list, and at most one from each optional list.
@@ -17,13 +11,20 @@
 5. Adding an optional list never costs me a set.
 6. No set's required members could be closer together without moving a set beside it.
 7. Every item is either in a set or reported as unused, with a reason that's true.
+8. If I make a required list optional and call again, I gain exactly the sets that its `sets_lost` said, so long as another list is still required.
+9. No list costs me more sets than the one that's named as the bottleneck.
 
 ## Other rules
 - The caller says which lists are optional by passing them apart from the required ones, so a set's required members never have to be unwrapped.
 - Times are Ints in any one unit. They may be negative or repeat, and items with the same time are separate items.
 - A set whose spread equals the allowed spread is allowed.
 - A call with no required list, a negative spread and an unsorted list are refused, and the first of those faults is named. The required lists are checked before the optional ones. An empty list is accepted.
+- A set is as tight as the sets beside it allow. The least total spread isn't sought, so no set is loosened or given up to tighten others.
 - Of equally tight choices for a set, the latest is taken.
-- Optional lists have no say in which required items are matched.
+- Optional lists have no say in which required items are matched, in the sets lost or in the bottleneck.
+- An optional reading counts toward the spread, so two optional lists can compete for a set's room. A list never makes way for one that's passed after it, even if it has another item that would suit both.
 - Each optional list is attached to as many sets as the lists before it leave room for. Only then is each of its items brought as close to a set's middle as its neighbors allow. Of an earlier and a later time that are equally close, the later is taken.
 - If several required lists could be named in an item's reason, the first is.
+- A required list's sets lost are the greatest number of sets that the other required lists could form at the same spread, less the number formed now. The figure is never negative, and is 0 if only one list is required.
+- The bottleneck is the required list with the most sets lost. Among those that tie, even at 0, it's the one with the most holdups, and then the first. It's none when no required item is left over.
+- A slow list costs sets, so it may be named when a faster one has stopped. The package doesn't guess which is at fault.
