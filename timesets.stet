@@ -14,6 +14,7 @@ import ./matching/holdups { count_holdups, worst_list }
 import ./matching/leftovers { optional_leftovers, required_leftovers, spare_times }
 import ./matching/no_more_sets { spare_items_form_no_set }
 import ./matching/picks { Picks, spans_of }
+import ./matching/sets_lost { count_sets_lost }
 import ./matching/tighten { tightened }
 import ./rules {
   accounts_for, all_ascending, are_holdups, are_latest_of_ties, are_listed_in_order, are_tight,
@@ -42,6 +43,9 @@ pub data Matching {
   // For each required list, how many unused required items it held up, by having no unused item of
   // its own within the allowed spread. Several lists can hold up one item.
   holdups: List<Int>,
+  // For each required list, how many more sets there would be if it alone were optional. That's 0
+  // if it's the only required list.
+  sets_lost: List<Int>,
   // The required list with the most holdups, or none if there were none. The first wins a tie.
   bottleneck: Size?,
 }
@@ -239,7 +243,8 @@ pub fn form_sets(required: [List<Int>], max_spread: Int, optional: [List<Int>] =
   leftovers = required_leftovers(required, sets, spare, max_spread)
     + optional_leftovers(optional, sets, spans, max_spread)
   holdups = count_holdups(leftovers, spare, max_spread)
-  Matching { sets, leftovers, holdups, bottleneck: worst_list(holdups) }
+  sets_lost = count_sets_lost(required, sets.size, max_spread)
+  Matching { sets, leftovers, holdups, sets_lost, bottleneck: worst_list(holdups) }
 }
 
 // This isn't given the optional lists, so they have no say, as proved.stet claims.

@@ -109,3 +109,16 @@ pub fn spare_times(lists: [List<Int>], sets: [List<Size>]) -> List<List<Int>> {
 pub fn reaches(times: [Int], time: Int, max_spread: Int) -> Bool {
   times.any(other => (other - time).abs() <= max_spread)
 }
+
+pub fn all_but(lists: [List<Int>], left_out: Size) -> List<List<Int>> {
+  lists[..left_out] + lists[left_out + 1..]
+}
+
+// For each list, the most sets that the others could form, less the most that they all could.
+pub fn sets_lost(lists: [List<Int>], max_spread: Int) -> List<Int> {
+  if lists.size == 1 { return [0] }
+  formed = longest_chain(possible_sets(lists, max_spread))
+  List.filled_by(lists.size, list => {
+    longest_chain(possible_sets(all_but(lists, list), max_spread)) - formed
+  })
+}
