@@ -248,11 +248,26 @@ pub spec fn are_holdups(
   }
 }
 
-// It's the first list with the most holdups, or none if there were none.
-pub spec fn is_bottleneck(bottleneck: Size?, holdups: [Int]) -> Bool {
-  worst = bottleneck else return every count in holdups { count <= 0 }
-  worst < holdups.size
-    and holdups[worst] > 0
-    and (every count in holdups { count <= holdups[worst] })
-    and every earlier in 0..worst { holdups[earlier] < holdups[worst] }
+// It has the most sets lost. Of the lists with as many, it's the first with the most holdups.
+pub spec fn is_worst(worst: Int, sets_lost: [Int], holdups: [Int]) -> Bool {
+  0 <= worst < sets_lost.size
+    and holdups.size == sets_lost.size
+    and every list in 0..sets_lost.size {
+      sets_lost[list] <= sets_lost[worst]
+        and if sets_lost[list] == sets_lost[worst] {
+          holdups[list] < holdups[worst] or (holdups[list] == holdups[worst] and worst <= list)
+        }
+    }
+}
+
+// It's the worst list, or none if no required item is left over.
+pub spec fn is_bottleneck(
+  bottleneck: Size?,
+  leftovers: [Leftover],
+  sets_lost: [Int],
+  holdups: [Int],
+) -> Bool {
+  is_any_left = any leftover in leftovers { leftover.list is :required(_) }
+  worst = bottleneck else return not is_any_left
+  is_any_left and is_worst(worst, sets_lost, holdups)
 }

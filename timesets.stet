@@ -46,7 +46,8 @@ pub data Matching {
   // For each required list, how many more sets there would be if it alone were optional. That's 0
   // if it's the only required list.
   sets_lost: List<Int>,
-  // The required list with the most holdups, or none if there were none. The first wins a tie.
+  // The required list with the most sets lost. A tie goes to the one with the most holdups, and
+  // then to the first. It's none if no required item is left over.
   bottleneck: Size?,
 }
 
@@ -223,12 +224,15 @@ pub fn form_sets(required: [List<Int>], max_spread: Int, optional: [List<Int>] =
     }
   }
 
-  // The holdups are counted exactly, and the bottleneck is the list that has the most.
+  // The holdups are counted exactly.
   claim if succeeds {
     are_holdups(result.holdups, result.leftovers, spare_lists(required, result.sets), max_spread)
   }
 
-  claim if succeeds { is_bottleneck(result.bottleneck, result.holdups) }
+  // If a required item is left over, the bottleneck is the list that has the most sets lost.
+  claim if succeeds {
+    is_bottleneck(result.bottleneck, result.leftovers, result.sets_lost, result.holdups)
+  }
 
   check_input(required, max_spread, optional)
 
@@ -244,7 +248,9 @@ pub fn form_sets(required: [List<Int>], max_spread: Int, optional: [List<Int>] =
     + optional_leftovers(optional, sets, spans, max_spread)
   holdups = count_holdups(leftovers, spare, max_spread)
   sets_lost = count_sets_lost(required, sets.size, max_spread)
-  Matching { sets, leftovers, holdups, sets_lost, bottleneck: worst_list(holdups) }
+  is_any_spare = spare.any(times => not times.is_empty())
+  bottleneck = if is_any_spare { some(worst_list(sets_lost, holdups)) } else { none }
+  Matching { sets, leftovers, holdups, sets_lost, bottleneck }
 }
 
 // This isn't given the optional lists, so they have no say, as proved.stet claims.

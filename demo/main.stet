@@ -78,8 +78,7 @@ fn main() {
   }
 
   if matching.bottleneck is some(list) {
-    Console.print(
-      "Held up most often by: {required[list].name} ({matching.holdups[list]} readings)"
-    )
+    lost = matching.sets_lost[list].with_noun("set", "sets")
+    Console.print("Bottleneck: {required[list].name} ({lost} lost)")
   }
 }

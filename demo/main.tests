@@ -15,7 +15,7 @@ test "each weighing is examined, and the scale is the bottleneck" {
     right, 6 unused: nothing in reach from scale
     top, 4 unused: nothing in reach from scale
     thermometer, 1 unused: no set is in reach
-    Held up most often by: scale (19 readings)
+    Bottleneck: scale (4 sets lost)
 
     """
 }

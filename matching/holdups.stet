@@ -1,6 +1,6 @@
-// Finds the required list that most often held things up.
+// Counts how often each required list held things up, and picks the bottleneck.
 
-import ../rules { all_ascending, are_holdups, count_held_up, is_bottleneck, reaches }
+import ../rules { all_ascending, are_holdups, count_held_up, is_worst, reaches }
 import ../timesets { Leftover }
 import ./leftovers { has_item_in_reach }
 
@@ -24,14 +24,13 @@ pub fn count_holdups(leftovers: [Leftover], spare: [List<Int>], max_spread: Int)
   spare.map(times => waiting.count(time => not has_item_in_reach(times, time, max_spread)))
 }
 
-pub fn worst_list(holdups: [Int]) -> Size? {
-  claim is_bottleneck(result, holdups)
+pub fn worst_list(sets_lost: [Int], holdups: [Int]) -> Size {
+  proved require sets_lost.size == holdups.size > 0
+  claim is_worst(result, sets_lost, holdups)
 
-  var worst: Size? = none, most = 0
-  for list, count in holdups {
-    invariant most == if worst is some(found) { holdups[found] } else { 0 }
-
-    if count > most { (worst, most) = (list, count) }
+  var worst: Size = 0
+  for list in 1..sets_lost.size {
+    if (sets_lost[list], holdups[list]) > (sets_lost[worst], holdups[worst]) { worst = list }
   }
 
   worst

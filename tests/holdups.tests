@@ -15,10 +15,11 @@ test "a fast list that stops is the bottleneck" {
     == 1
 }
 
-test "a slow list can be named when two others are out of step" {
+test "a list that's out of step is named, though a slow one has more holdups" {
   matching = form_sets([[0, 40, 80, 120], [20, 60, 100, 140], [40]], 5)
   expect matching.sets.is_empty()
-  expect matching.holdups == [4, 5, 7] and matching.bottleneck == 2
+  expect matching.sets_lost == [0, 1, 0]
+  expect matching.holdups == [4, 5, 7] and matching.bottleneck == 1
   expect matching.leftovers.last()?.reason == :no_partner(1)
 }
 
@@ -37,6 +38,65 @@ test "lists that miss the same item share the blame, and the first is named" {
   expect matching.holdups == [0, 1, 1] and matching.bottleneck == 1
 }
 
+test "the list with the most sets lost is named" {
+  matching = form_sets([[0, 10, 20, 30, 40, 50], [0, 10, 20, 30], [0, 20, 40]], 2)
+  expect matching.sets_lost == [0, 1, 2]
+  expect matching.holdups == [0, 3, 5] and matching.bottleneck == 2
+}
+
+test "a tie in sets lost goes to the list with the most holdups" {
+  matching = form_sets([[0, 20], [4], [8]], 5)
+  expect matching.sets.is_empty() and matching.sets_lost == [1, 0, 1]
+  expect matching.holdups == [1, 1, 2] and matching.bottleneck == 2
+}
+
+test "so does a tie at 0, and then to the first" {
+  matching = form_sets([[0, 10, 20], [], []], 5)
+  expect matching.sets.is_empty() and matching.sets_lost == [0, 0, 0]
+  expect matching.holdups == [0, 3, 3] and matching.bottleneck == 1
+}
+
+test "the shortest list is named when all the items have one time" {
+  expect form_sets([[5, 5, 5], [5, 5], [5]], 0).bottleneck == 2
+}
+
+test "an optional list has no say in the sets lost or the bottleneck" {
+  required: List<List<Int>> = [[0, 33, 66, 100, 133], [30, 104]]
+  for matching in [form_sets(required, 10, optional: [[95, 400]]), form_sets(required, 10)] {
+    expect matching.sets.size == 2
+    expect matching.sets_lost == [0, 3] and matching.bottleneck == 1
+  }
+}
+
+test "there's no bottleneck if no required item is left over" {
+  matching = form_sets([[0, 10], [0, 10]], 0, optional: [[]])
+  expect matching.sets.size == 2
+  expect matching.sets_lost == [0, 0] and matching.bottleneck is none
+  expect form_sets([[0, 10, 20]], 0).bottleneck is none
+  expect form_sets([[], []], 0).bottleneck is none
+}
+
+// Thirty frames a second, in milliseconds.
+fn camera(seconds: Int, late_by: Int = 0) -> List<Int> {
+  List.filled_by(seconds * 30, frame => late_by + frame * 1000 / 30)
+}
+
+test "of three cameras and a scale, the camera that's out of step is named" {
+  scale = every_nth(500, 600_000)
+  matching = form_sets([camera(600), camera(600, late_by: 16), camera(600), scale], 10)
+  expect matching.sets.is_empty()
+  expect matching.sets_lost == [0, 1200, 0, 0] and matching.bottleneck == 1
+}
+
+test "a scale may be named when a camera has stopped, but only that camera loses sets" {
+  scale = every_nth(500, 600_000)
+  halfway = form_sets([camera(600), camera(300), camera(600), scale], 10)
+  expect halfway.sets_lost == [0, 600, 0, 8400] and halfway.bottleneck == 3
+
+  early = form_sets([camera(600), camera(30), camera(600), scale], 10)
+  expect early.sets_lost == [0, 1140, 0, 840] and early.bottleneck == 1
+}
+
 fn check_holdups(required: [List<Int>], max_spread: Int, optional: [List<Int>]) {
   matching = form_sets(required, max_spread, optional)
   spare = model.spare_times(required, matching.sets.map(set => set.required))
@@ -49,10 +109,15 @@ fn check_holdups(required: [List<Int>], max_spread: Int, optional: [List<Int>]) 
   }
 
   expect matching.holdups == expected
-  expect matching.bottleneck == expected.find_where(count => count > 0 and count == expected.max())
+  expect matching.bottleneck
+    == if spare.all(times => times.is_empty()) {
+      none
+    } else {
+      model.bottleneck(model.sets_lost(required, max_spread), expected)
+    }
 }
 
-test "the holdups match a plain count" (
+test "the holdups and the bottleneck match a plain count" (
   required: RequiredLists,
   max_spread: Spread,
   optional: OptionalLists,

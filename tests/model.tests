@@ -122,3 +122,10 @@ pub fn sets_lost(lists: [List<Int>], max_spread: Int) -> List<Int> {
     longest_chain(possible_sets(all_but(lists, list), max_spread)) - formed
   })
 }
+
+// Of the lists with the most sets lost, the first with the most holdups.
+pub fn bottleneck(lost: [Int], holdups: [Int]) -> Size? {
+  tied = List.filled_by(lost.size, list => Size(list)).filter(list => lost[list] == lost.max())
+  most = tied.map(list => holdups[list]).max()
+  tied.filter(list => holdups[list] == most).first()
+}
