@@ -57,6 +57,11 @@ pub spec fn is_most_possible(lists: [List<Int>], count: Int, max_spread: Int) ->
   }
 }
 
+// There's a valid way to form `count` sets, and none to form more.
+pub spec fn is_greatest(lists: [List<Int>], count: Int, max_spread: Int) -> Bool {
+  is_most_possible(lists, count, max_spread) and not is_most_possible(lists, count - 1, max_spread)
+}
+
 // Any spread that `other` fits in, `picks` fits in too.
 pub spec fn is_no_wider(lists: [List<Int>], picks: [Size], other: [Size]) -> Bool {
   every spread: Int {
@@ -248,8 +253,21 @@ pub spec fn are_holdups(
   }
 }
 
+// Each list's figure is the greatest number of sets that the others could form, less the number
+// that were formed. It's never negative, and it's 0 if there are no others.
+pub spec fn are_sets_lost(lost: [Int], lists: [List<Int>], formed: Int, max_spread: Int) -> Bool {
+  lost.size == lists.size and every list in 0..lists.size {
+    lost[list] >= 0
+      and if lists.size == 1 {
+        lost[list] == 0
+      } else {
+        is_greatest(lists.without(list), formed + lost[list], max_spread)
+      }
+  }
+}
+
 // It has the most sets lost. Of the lists with as many, it's the first with the most holdups.
-pub spec fn is_worst(worst: Int, sets_lost: [Int], holdups: [Int]) -> Bool {
+spec fn is_worst(worst: Int, sets_lost: [Int], holdups: [Int]) -> Bool {
   0 <= worst < sets_lost.size
     and holdups.size == sets_lost.size
     and every list in 0..sets_lost.size {

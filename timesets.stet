@@ -10,17 +10,17 @@ import ./attachment_rules {
 }
 import ./matching/assemble { with_optional_items }
 import ./matching/earliest { earliest_sets }
-import ./matching/holdups { count_holdups, worst_list }
+import ./matching/holdups { count_holdups, find_bottleneck }
 import ./matching/leftovers { optional_leftovers, required_leftovers, spare_times }
 import ./matching/no_more_sets { spare_items_form_no_set }
 import ./matching/picks { Picks, spans_of }
 import ./matching/sets_lost { count_sets_lost }
 import ./matching/tighten { tightened }
 import ./rules {
-  accounts_for, all_ascending, are_holdups, are_latest_of_ties, are_listed_in_order, are_tight,
-  are_valid, has_no_set, is_a_list, is_ascending, is_bottleneck, is_measured, is_most_possible,
-  is_required_reason, moves_forward, optional_column, required_column, required_members,
-  spare_lists, steps_back_at,
+  accounts_for, all_ascending, are_holdups, are_latest_of_ties, are_listed_in_order, are_sets_lost,
+  are_tight, are_valid, has_no_set, is_a_list, is_ascending, is_bottleneck, is_measured,
+  is_most_possible, is_required_reason, moves_forward, optional_column, required_column,
+  required_members, spare_lists, steps_back_at,
 }
 
 // The items that were matched for one moment.
@@ -229,6 +229,11 @@ pub fn form_sets(required: [List<Int>], max_spread: Int, optional: [List<Int>] =
     are_holdups(result.holdups, result.leftovers, spare_lists(required, result.sets), max_spread)
   }
 
+  // Each list's sets lost are exactly how many more sets the other required lists could form.
+  claim if succeeds {
+    are_sets_lost(result.sets_lost, required, result.sets.size, max_spread)
+  }
+
   // If a required item is left over, the bottleneck is the list that has the most sets lost.
   claim if succeeds {
     is_bottleneck(result.bottleneck, result.leftovers, result.sets_lost, result.holdups)
@@ -248,8 +253,7 @@ pub fn form_sets(required: [List<Int>], max_spread: Int, optional: [List<Int>] =
     + optional_leftovers(optional, sets, spans, max_spread)
   holdups = count_holdups(leftovers, spare, max_spread)
   sets_lost = count_sets_lost(required, sets.size, max_spread)
-  is_any_spare = spare.any(times => not times.is_empty())
-  bottleneck = if is_any_spare { some(worst_list(sets_lost, holdups)) } else { none }
+  bottleneck = find_bottleneck(leftovers, sets_lost, holdups)
   Matching { sets, leftovers, holdups, sets_lost, bottleneck }
 }
 

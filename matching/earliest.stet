@@ -30,20 +30,11 @@ pub fn earliest_sets(lists: [List<Int>], max_spread: Int) -> List<Picks> {
     proof fewer_left(lists, before, next, lists.size)
   }
 
-  // If a rival had another set, that one could follow ours too, but a list has run out.
-  prove every rival: List<Picks> {
-    if are_valid(lists, rival, max_spread) { rival.size <= sets.size }
-  } by {
-    stays_ahead(lists, sets, rival, min(sets.size, rival.size), max_spread)
-    prove if rival.size > sets.size {
-      fits(lists, rival[sets.size], max_spread) and follows(sets, sets.size, rival[sets.size])
-    }
-  }
-
+  proof none_has_more(lists, sets, next, max_spread)
   sets
 }
 
-fn has_items_at(lists: [List<Int>], next: [Size]) -> Bool {
+pub fn has_items_at(lists: [List<Int>], next: [Size]) -> Bool {
   every list in 0..lists.size { next[list] < lists[list].size }
 }
 
@@ -66,6 +57,23 @@ pub spec fn are_earliest(lists: [List<Int>], sets: [Picks], max_spread: Int) -> 
   every at in 0..sets.size { skips_nothing(lists, sets, at, sets[at], max_spread) }
 }
 
+// If a rival had another set, that one could follow ours too, but a list has run out.
+pub proof fn none_has_more(lists: [List<Int>], sets: [Picks], next: [Size], max_spread: Int) {
+  require are_earliest(lists, sets, max_spread)
+  require skips_nothing(lists, sets, sets.size, next, max_spread)
+  require next.size == lists.size <= Size.max_items() and not has_one_from_each(lists, next)
+  claim is_most_possible(lists, sets.size, max_spread)
+
+  prove every rival: List<Picks> {
+    if are_valid(lists, rival, max_spread) { rival.size <= sets.size }
+  } by {
+    stays_ahead(lists, sets, rival, min(sets.size, rival.size), max_spread)
+    prove if rival.size > sets.size {
+      fits(lists, rival[sets.size], max_spread) and follows(sets, sets.size, rival[sets.size])
+    }
+  }
+}
+
 // No other way of forming sets gets through `count` of them sooner, in any list.
 proof fn stays_ahead(
   lists: [List<Int>],
@@ -75,7 +83,7 @@ proof fn stays_ahead(
   max_spread: Int,
 ) {
   require are_earliest(lists, sets, max_spread), are_valid(lists, rival, max_spread)
-  require 0 <= count <= sets.size, count <= rival.size
+  require 0 <= count <= sets.size, count <= rival.size, lists.size <= Size.max_items()
   claim count == 0 or is_at_or_before(sets[count - 1], rival[count - 1])
   decreases count
 
@@ -83,14 +91,14 @@ proof fn stays_ahead(
 }
 
 // How many items the first `count` lists have from `next` on.
-spec fn items_left(lists: [List<Int>], next: [Size], count: Int) -> Int {
+pub spec fn items_left(lists: [List<Int>], next: [Size], count: Int) -> Int {
   claim result >= 0
 
   if count <= 0 or count > lists.size or count > next.size { return 0 }
   items_left(lists, next, count - 1) + max(lists[count - 1].size - next[count - 1], 0)
 }
 
-proof fn fewer_left(lists: [List<Int>], before: [Size], after: [Size], count: Int) {
+pub proof fn fewer_left(lists: [List<Int>], before: [Size], after: [Size], count: Int) {
   require has_one_from_each(lists, before), is_at_or_before(before, after), 0 <= count <= lists.size
   claim items_left(lists, after, count) <= items_left(lists, before, count)
   claim if any list in 0..count { before[list] < after[list] } {

@@ -1,6 +1,6 @@
 // Counts how often each required list held things up, and picks the bottleneck.
 
-import ../rules { all_ascending, are_holdups, count_held_up, is_worst, reaches }
+import ../rules { all_ascending, are_holdups, count_held_up, is_bottleneck, reaches }
 import ../timesets { Leftover }
 import ./leftovers { has_item_in_reach }
 
@@ -24,9 +24,11 @@ pub fn count_holdups(leftovers: [Leftover], spare: [List<Int>], max_spread: Int)
   spare.map(times => waiting.count(time => not has_item_in_reach(times, time, max_spread)))
 }
 
-pub fn worst_list(sets_lost: [Int], holdups: [Int]) -> Size {
+pub fn find_bottleneck(leftovers: [Leftover], sets_lost: [Int], holdups: [Int]) -> Size? {
   proved require sets_lost.size == holdups.size > 0
-  claim is_worst(result, sets_lost, holdups)
+  claim is_bottleneck(result, leftovers, sets_lost, holdups)
+
+  if not leftovers.any(leftover => leftover.list is :required(_)) { return none }
 
   var worst: Size = 0
   for list in 1..sets_lost.size {

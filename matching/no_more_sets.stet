@@ -4,8 +4,8 @@
 // But swapping members uncrosses them, and then there would be one more set than is possible.
 
 import ../rules {
-  all_ascending, are_valid, fits, has_no_set, is_before, is_most_possible, required_column,
-  required_members, spare_lists, unused_indexes,
+  all_ascending, are_valid, fits, has_no_set, has_one_from_each, is_before, is_most_possible,
+  required_column, required_members, spare_lists, unused_indexes,
 }
 import ../timesets { TimeSet }
 import ./picks { Picks }
@@ -18,6 +18,14 @@ pub proof fn spare_items_form_no_set(lists: [List<Int>], sets: [TimeSet], max_sp
   prove every picks: Picks { not fits(spare_lists(lists, sets), picks, max_spread) } by {
     if fits(spare_lists(lists, sets), picks, max_spread) {
       extra = in_whole_lists(lists, sets, picks)
+      prove every list in 0..lists.size {
+        extra[list] < lists[list].size
+          and lists[list][extra[list]] == spare_lists(lists, sets)[list][picks[list]]
+          and not required_column(sets, list).has(some(extra[list]))
+      } by {
+        stands_for_the_same_item(lists, sets, picks, list)
+      }
+
       prove fits(lists, extra, max_spread)
       prove every at in 0..sets.size { shares_nothing(required_members(sets)[at], extra) }
       one_more_is_valid(lists, required_members(sets), extra, max_spread)
@@ -33,6 +41,21 @@ spec fn in_whole_lists(lists: [List<Int>], sets: [TimeSet], picks: [Size]) -> Pi
       else 0
     Size.of(index) else 0
   })
+}
+
+proof fn stands_for_the_same_item(lists: [List<Int>], sets: [TimeSet], picks: [Size], list: Int) {
+  spec index = in_whole_lists(lists, sets, picks)[list]
+
+  require has_one_from_each(spare_lists(lists, sets), picks), 0 <= list < lists.size
+  require lists[list].size <= Size.max_items()
+
+  claim index < lists[list].size and not required_column(sets, list).has(some(index))
+  claim lists[list][index] == spare_lists(lists, sets)[list][picks[list]]
+
+  unused = unused_indexes(required_column(sets, list), lists[list].size)
+  prove picks[list] < unused.size
+  prove 0 <= unused[picks[list]] < lists[list].size
+  prove index == unused[picks[list]]
 }
 
 proof fn one_more_is_valid(lists: [List<Int>], sets: [Picks], extra: Picks, max_spread: Int) {
@@ -88,5 +111,5 @@ spec fn shares_nothing(a: [Size], b: [Size]) -> Bool {
 
 // A lemma's lists can be of any size, but the rivals in `is_most_possible` have to fit in memory.
 spec fn can_be_passed(lists: [List<Int>]) -> Bool {
-  0 < lists.size <= Size.max_items() and lists[0].size <= Size.max_items()
+  0 < lists.size <= Size.max_items() and every times in lists { times.size <= Size.max_items() }
 }

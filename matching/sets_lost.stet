@@ -1,61 +1,146 @@
 // Counts the sets that each required list costs.
 
-import ../rules { all_ascending }
+part sets_lost_proofs
+
+import ../rules {
+  all_ascending, are_sets_lost, are_valid, fits, follows, has_one_from_each, is_at_or_before,
+  is_before, is_greatest, is_most_possible,
+}
+import ./earliest {
+  are_earliest, fewer_left, has_items_at, items_left, none_has_more, skips_nothing,
+}
 import ./picks { Picks, span_of }
-import ./timeline { Entry, timeline_of }
+import ./timeline { Entry, covers, is_in_order, is_timeline, timeline_of }
 
 // `formed` is the number of sets that all the lists form together.
 pub fn count_sets_lost(lists: [List<Int>], formed: Size, max_spread: Int) -> List<Int> {
-  proved require all_ascending(lists)
+  proved require all_ascending(lists) and not is_most_possible(lists, formed - 1, max_spread)
+  claim are_sets_lost(result, lists, formed, max_spread)
+
+  prove every list in 0..lists.size {
+    not is_most_possible(lists.without(list), formed - 1, max_spread)
+  } by {
+    fewer_lists_lose_nothing(lists, list, formed, max_spread)
+  }
 
   could_gain = List.filled_by(lists.size, list => others_have_spare(lists, list, formed))
+  prove every list in 0..lists.size {
+    could_gain[list] or is_most_possible(lists.without(list), formed, max_spread)
+  }
+
   if lists.size == 1 or not could_gain.has(true) { return List.filled(lists.size, 0) }
 
   timeline = timeline_of(lists)
-  List.filled_by(lists.size, list => {
-    if could_gain[list] {
-      most_sets_without(lists, list, timeline, max_spread) - formed
+  var lost = List<Int>()
+  for list in 0..lists.size {
+    most = if could_gain[list] {
+      most_sets_without(lists, list, timeline, max_spread)
     } else {
-      0
+      formed
     }
-  })
+
+    lost.push(most - formed)
+  }
+
+  lost
 }
 
 // Doing without a list gains nothing if another has every item in a set already.
 fn others_have_spare(lists: [List<Int>], left_out: Size, formed: Size) -> Bool {
+  proved require left_out < lists.size
+  claim result == every times in lists.without(left_out) { times.size > formed }
+  claim every max_spread: Int {
+    result or is_most_possible(lists.without(left_out), formed, max_spread)
+  } by {
+    shortest_list_limits(lists.without(left_out), formed, max_spread)
+  }
+
   every list in 0..lists.size { list == left_out or lists[list].size > formed }
 }
 
-// Counts the sets that `earliest_sets` would form from the other lists. That looks through every
-// list for the earliest item, which is too slow to repeat for each of them. Here the timeline says
-// which is the earliest, so the time for an item doesn't grow with the number of lists.
 fn most_sets_without(
   lists: [List<Int>],
   left_out: Size,
   timeline: [Entry],
   max_spread: Int,
 ) -> Size {
-  var others = copy lists
-  others.remove(left_out)
+  proved require lists.size > 1 and left_out < lists.size
+  proved require all_ascending(lists) and is_timeline(timeline, lists)
+  proved require every times in lists.without(left_out) { times.size > 0 }
+  claim is_greatest(lists.without(left_out), result, max_spread)
 
-  var count: Size = 0, next: Picks = List.filled(others.size, 0)
+  others = lists[..left_out] + lists[left_out + 1..]
+  count_sets(others, left_out, timeline, max_spread)
+}
+
+// Counts the sets that `earliest_sets` would form from the other lists. That looks through every
+// list for the earliest item, which is too slow to repeat for each of them. Here the timeline says
+// which is the earliest, so the time for an item doesn't grow with the number of lists.
+fn count_sets(others: [List<Int>], left_out: Size, timeline: [Entry], max_spread: Int) -> Size {
+  proved require others.size > 0 and every times in others { times.size > 0 }
+  proved require all_ascending(others) and is_timeline_of_others(timeline, others, left_out)
+  claim is_greatest(others, result, max_spread)
+
+  var count: Size = 0, next: Picks = List.filled(others.size, 0), passed: Size = 0
   var latest = span_of(others, next).latest
-  for entry in timeline {
-    if entry.list == left_out { continue }
-    list = if entry.list < left_out { entry.list } else { entry.list - 1 }
-    while others[list][next[list]] <= entry.time {
-      if i128(latest) - entry.time <= max_spread {
-        count += 1
-        for edit index in next { index += 1 }
-        if any other in 0..others.size { next[other] == others[other].size } { return count }
-        latest = span_of(others, next).latest
-      } else {
-        next[list] += 1
-        if next[list] == others[list].size { return count }
-        latest = max(latest, others[list][next[list]])
-      }
+  spec var sets = List<Picks>()
+  proof starts_on_course(others, next, max_spread)
+  loop {
+    invariant has_one_from_each(others, next) and count == sets.size and count <= next[0]
+    invariant is_on_course(others, sets, next, max_spread) and is_latest(others, next, latest)
+    invariant has_passed(others, next, timeline, passed, left_out)
+    decreases items_left(others, next, others.size)
+
+    spec before = next
+    list = find_earliest(others, left_out, next, timeline, edit passed)
+    if i128(latest) - others[list][next[list]] <= max_spread {
+      count += 1
+      for edit index in next { index += 1 }
+      proof taking_keeps_course(others, sets, before, next, max_spread)
+      spec sets = sets + [before]
+      if not has_items_at(others, next) { break }
+      latest = span_of(others, next).latest
+    } else {
+      next[list] += 1
+      proof skipping_keeps_course(others, sets, before, next, list, max_spread)
+      if next[list] == others[list].size { break }
+      latest = max(latest, others[list][next[list]])
     }
+
+    proof stays_passed(others, before, next, timeline, passed, left_out)
+    proof fewer_left(others, before, next, others.size)
   }
 
+  proof ends_with_greatest(others, sets, count, next, max_spread)
   count
+}
+
+// Returns which of the other lists has the earliest next item. It and `next` number those lists
+// without the one that's left out. The first `passed` entries are of items that have had their
+// turn.
+fn find_earliest(
+  others: [List<Int>],
+  left_out: Size,
+  next: [Size],
+  timeline: [Entry],
+  edit passed: Size,
+) -> Size {
+  proved require others.size > 0 and is_timeline_of_others(timeline, others, left_out)
+  proved require has_passed(others, next, timeline, passed, left_out)
+  claim has_passed(others, next, timeline, passed, left_out) and result < others.size
+  claim every list in 0..others.size { others[result][next[result]] <= others[list][next[list]] }
+
+  loop {
+    invariant has_passed(others, next, timeline, passed, left_out)
+    decreases timeline.size - passed
+
+    proof none_is_earlier(others, left_out, next, timeline, passed)
+    entry = timeline[passed]
+    if entry.list != left_out {
+      list = if entry.list < left_out { entry.list } else { entry.list - 1 }
+      if others[list][next[list]] <= entry.time { return list }
+    }
+
+    passed += 1
+  }
 }
