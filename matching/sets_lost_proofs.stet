@@ -167,7 +167,7 @@ spec fn all_but(picks: Picks, left_out: Int) -> Picks {
   range_list(0, picks.size - 1).map(list => picks[among_all(list, left_out)])
 }
 
-proof fn shortest_list_limits(lists: [List<Int>], count: Int, max_spread: Int) {
+pub proof fn shortest_list_limits(lists: [List<Int>], count: Int, max_spread: Int) {
   claim every list in 0..lists.size {
     if lists[list].size <= count { is_most_possible(lists, count, max_spread) }
   } by {

@@ -43,6 +43,21 @@ pub proof fn optional_lists_cost_no_set(required: [List<Int>], spread: Int, opti
     bare.sets.size == full.sets.size
   }
 }
+
+// The bottleneck is a real list, and no list's figure is negative or more than the bottleneck's.
+pub proof fn bottleneck_loses_the_most(required: [List<Int>], spread: Int, list: Size) {
+  require list < required.size
+  claim if form_sets(required, spread) returns matching and matching.bottleneck is some(named) {
+    0 <= matching.sets_lost[list] <= matching.sets_lost[named]
+  }
+}
+
+pub proof fn figure_is_regained(required: [List<Int>], list: Size, others: [List<Int>], spread: Int) {
+  require list < required.size, others == required.without(list)
+  claim if form_sets(required, spread) returns before and form_sets(others, spread) returns after {
+    after.sets.size == before.sets.size + before.sets_lost[list]
+  }
+}
 END
 
 stet add "$package" local/timesets
