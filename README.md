@@ -22,7 +22,9 @@ fn main() {
     Console.print("{leftover.list}, item {leftover.index}: {leftover.reason}")
   }
 
-  if matching.bottleneck is some(list) { Console.print("held up by required list {list}") }
+  if matching.bottleneck is some(list) {
+    Console.print("required list {list} costs {matching.sets_lost[list]} sets")
+  }
 }
 ```
 ```text
@@ -33,16 +35,16 @@ required list 0, item 0: required list 1 has no item in reach
 required list 0, item 2: required list 1 has no item in reach
 required list 0, item 4: required list 1 has no item in reach
 optional list 0, item 1: no set is in reach
-held up by required list 1
+required list 1 costs 3 sets
 ```
 You pass the items' times, and get back their indexes. A time is any Int, in one unit of your choice, so for a Moment pass its `micros()`. `form_sets` fails if a list is out of order, the spread is negative or no list is required. demo/main.stet is a longer program, with three cameras and a scale.
 
 ## How it matches
 1. It forms as many sets as the required lists allow. The number comes before tightness, so it prefers two loose sets to one exact one. Allow no more spread than you can really accept.
 2. It makes each set as tight as the sets beside it allow, and never loosens one to help others. So if the spread lets a reading pair with the wrong frame, one mistimed reading can leave a long run of sets a frame out.
-3. It attaches each optional list, in the order given, to as many sets as have room for it within the spread. Each item goes as close to a set's middle as its neighbors allow.
+3. It attaches each optional list, in the order given, to as many sets as have room for it within the spread. Each item goes as close to a set's middle as its neighbors allow. Optional items count toward the spread, and a list never makes way for one that's passed after it.
 
-The time taken grows about in step with the number of items, however wide the spread, and with the number of lists. Ten hours of three cameras and a scale, 4.7 million items, takes about 5 seconds.
+The time taken grows about in step with the number of items, however wide the spread, and with the number of lists. Ten hours of three cameras and a scale, 4.7 million items, takes about 4 seconds. A hundred lists of 3,000 items that never match take from 1 to 7.
 
 ## What it reports
 | Field | What it holds |
@@ -50,9 +52,20 @@ The time taken grows about in step with the number of items, however wide the sp
 | `sets` | For each set, its `required` and `optional` indexes, its `earliest` time and its `spread`, from its earliest member to its latest. |
 | `leftovers` | For each unused item, its `list`, `index`, `time` and `reason`. |
 | `holdups` | For each required list, how many unused required items it held up, by having no unused item of its own in reach. |
-| `bottleneck` | The required list with the most holdups, the first in a tie, or none if there were none. |
+| `sets_lost` | For each required list, how many more sets there would be if it alone were optional. It's 0 if no other list is required. |
+| `bottleneck` | The required list with the most sets lost. A tie, even at 0, goes to the one with the most holdups, and then to the first. It's none if no required item is left over. |
 
-A list that's much slower than the rest tends to be the bottleneck, even when another has stopped or is out of step. The reasons for the slow list's own leftovers then show which.
+A slow list does cost sets, so it may be named when a faster one has stopped. The times alone can't say which is at fault, so read all of `sets_lost`. Here three cameras run at 30 frames a second and a scale at two readings a second, for ten minutes, with 10 ms allowed.
+
+| The second camera | `sets_lost`, with the scale last | Named |
+|-|-|-|
+| is 16 ms out of step | `[0, 1200, 0, 0]` | that camera |
+| stops after 30 seconds | `[0, 1140, 0, 840]` | that camera |
+| stops after five minutes | `[0, 600, 0, 8400]` | the scale |
+
+Even where the scale is named, the healthy cameras show 0 and the stopped one doesn't.
+
+Two lists that fail together can each show 0, since doing without either gains nothing while the other is still required. Their `holdups` still count the items that they held up.
 
 Two items are *in reach* of each other if they're within the allowed spread. A leftover gets the first reason that applies.
 
@@ -76,7 +89,7 @@ These hold for every input. The claims are on `form_sets` and in proved.stet, an
 - No set's required members could be closer together, unless a set beside it moved. Of equally tight choices, it has the latest.
 
 **Optional lists**
-- They never change the number of sets, or which required items are in them.
+- They never change the number of sets, which required items are in them, the sets lost or the bottleneck.
 - Each is attached to as many sets as the required members and the optional lists before it leave room for.
 - No attached item could be swapped for one that's closer to its set's middle, or moved to a set whose middle is closer, unless another attachment from its list moved. The middle is that of the members that the set had before that list's turn.
 
@@ -84,7 +97,9 @@ These hold for every input. The claims are on `form_sets` and in proved.stet, an
 - Every item is in a set or among the leftovers, and never both. The leftovers are real items with their true times, listed once each, list by list and in order.
 - Each leftover's reason is true as the table above gives it, is the first that applies, and names the first list that it could.
 - The unused required items couldn't form another set, and no unused optional item fits a set that lacks one from its list.
-- The holdups and the bottleneck are as described above.
+- The holdups, the sets lost and the bottleneck are as described above, and no list's sets lost are negative.
+- If you make a list optional and call again, you gain exactly the sets that its figure said, so long as another list is still required.
+- No list costs more sets than the one that's named. If none is named, none costs any.
 
 **Refusals**
 - Just the bad input named above is refused, and the fault that a refusal names is really there.
@@ -102,7 +117,7 @@ Your first release proves the package again, which takes about a minute. Your ow
 ## What's only tested
 - The words that each reason and refusal prints as.
 - Which of two equally close times is attached, and which of several faults is named.
-- The example above, which test/readme.sh runs and releases in a new project, and the demo's output.
+- The example above, which test/readme.sh runs and releases in a new project, the figures for the three cameras, and the demo's output.
 - That another project can prove its own claims from these, which test/importer.sh tries.
 - The time taken. test/large.stet runs millions of items in awkward shapes, and fails if one takes over a minute. Memory isn't tested.
 
