@@ -174,7 +174,7 @@ pub spec fn are_listed_in_order(leftovers: [Leftover]) -> Bool {
   }
 }
 
-pub spec fn is_listed_before(first: Leftover, second: Leftover) -> Bool {
+spec fn is_listed_before(first: Leftover, second: Leftover) -> Bool {
   if first.list == second.list { return first.index < second.index }
   match first.list {
     :required(list) => not (second.list is :required(other) and other < list)

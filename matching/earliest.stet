@@ -68,6 +68,8 @@ pub proof fn none_has_more(lists: [List<Int>], sets: [Picks], next: [Size], max_
     if are_valid(lists, rival, max_spread) { rival.size <= sets.size }
   } by {
     stays_ahead(lists, sets, rival, min(sets.size, rival.size), max_spread)
+
+    // Ours stay ahead of the rival's, so its extra set would follow them.
     prove if rival.size > sets.size {
       fits(lists, rival[sets.size], max_spread) and follows(sets, sets.size, rival[sets.size])
     }

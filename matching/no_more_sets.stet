@@ -26,8 +26,6 @@ pub proof fn spare_items_form_no_set(lists: [List<Int>], sets: [TimeSet], max_sp
         stands_for_the_same_item(lists, sets, picks, list)
       }
 
-      prove fits(lists, extra, max_spread)
-      prove every at in 0..sets.size { shares_nothing(required_members(sets)[at], extra) }
       one_more_is_valid(lists, required_members(sets), extra, max_spread)
     }
   }
@@ -53,9 +51,7 @@ proof fn stands_for_the_same_item(lists: [List<Int>], sets: [TimeSet], picks: [S
   claim lists[list][index] == spare_lists(lists, sets)[list][picks[list]]
 
   unused = unused_indexes(required_column(sets, list), lists[list].size)
-  prove picks[list] < unused.size
   prove 0 <= unused[picks[list]] < lists[list].size
-  prove index == unused[picks[list]]
 }
 
 proof fn one_more_is_valid(lists: [List<Int>], sets: [Picks], extra: Picks, max_spread: Int) {

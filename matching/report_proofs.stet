@@ -2,8 +2,8 @@
 // proofs.
 
 import ../rules {
-  accounts_for, are_holdups, are_listed_in_order, are_sets_lost, count_held_up, is_a_list,
-  is_listed_before, is_most_possible, required_column, required_members, spare_lists,
+  accounts_for, are_holdups, are_listed_in_order, are_sets_lost, count_held_up, required_column,
+  required_members, spare_lists,
 }
 import ../timesets { Leftover, Matching }
 import ./sets_lost { shortest_list_limits }
@@ -23,9 +23,7 @@ pub proof fn nothing_is_lost(
   if required.size > 1 {
     other = if list == 0 { 1 } else { 0 }
     all_used(required_column(matching.sets, other), required[other].size)
-    prove required.without(list)[0].size <= matching.sets.size
     shortest_list_limits(required.without(list), matching.sets.size, max_spread)
-    prove is_most_possible(required.without(list), matching.sets.size, max_spread)
   }
 }
 
@@ -46,19 +44,8 @@ pub proof fn same_holdups(required: [List<Int>], max_spread: Int, one: Matching,
   claim one.holdups == other.holdups
   claim are_among(one.leftovers, other.leftovers) and are_among(other.leftovers, one.leftovers)
 
-  prove one.sets.size == other.sets.size
-  prove every at in 0..one.sets.size { one.sets[at].required == other.sets[at].required } by {
-    prove required_members(one.sets)[at] == required_members(other.sets)[at]
-  }
-
-  prove every list in 0..required.size {
-    required_column(one.sets, list) == required_column(other.sets, list)
-  }
-
   leaves_the_same(required, one, other)
-  leaves_the_same(required, other, one)
   prove every list in 0..required.size { one.holdups[list] == other.holdups[list] } by {
-    prove spare_lists(required, one.sets)[list] == spare_lists(required, other.sets)[list]
     same_count(one.leftovers, other.leftovers, spare_lists(required, one.sets)[list], max_spread)
   }
 }
@@ -78,10 +65,7 @@ proof fn leaves_the_same(required: [List<Int>], one: Matching, other: Matching) 
   } by {
     if item.list is :required(list) {
       used = required_column(one.sets, list)
-      prove accounts_for(one.leftovers, item.list, required[list], used)
-      prove accounts_for(other.leftovers, item.list, required[list], used)
       prove required[list].get(item.index) == item.time and not used.has(some(item.index))
-      prove any twin in other.leftovers { twin.list == item.list and twin.index == item.index }
     }
   }
 }
@@ -96,10 +80,7 @@ proof fn same_count(a: [Leftover], b: [Leftover], spare: [Int], max_spread: Int)
   } else if b.size > 0 and b[b.size - 1].list is :optional(_) {
     same_count(a, b[..b.size - 1], spare, max_spread)
   } else if a.size > 0 and b.size > 0 {
-    prove is_same_item(a[a.size - 1], b[b.size - 1])
     same_count(a[..a.size - 1], b[..b.size - 1], spare, max_spread)
-  } else {
-    prove a.size == 0 and b.size == 0
   }
 }
 

@@ -3,8 +3,8 @@
 part sets_lost_proofs
 
 import ../rules {
-  all_ascending, are_sets_lost, are_valid, fits, follows, has_one_from_each, is_at_or_before,
-  is_before, is_greatest, is_most_possible,
+  all_ascending, are_sets_lost, are_valid, fits, follows, has_one_from_each, is_before, is_greatest,
+  is_most_possible,
 }
 import ./earliest {
   are_earliest, fewer_left, has_items_at, items_left, none_has_more, skips_nothing,
@@ -24,10 +24,6 @@ pub fn count_sets_lost(lists: [List<Int>], formed: Size, max_spread: Int) -> Lis
   }
 
   could_gain = List.filled_by(lists.size, list => others_have_spare(lists, list, formed))
-  prove every list in 0..lists.size {
-    could_gain[list] or is_most_possible(lists.without(list), formed, max_spread)
-  }
-
   if lists.size == 1 or not could_gain.has(true) { return List.filled(lists.size, 0) }
 
   timeline = timeline_of(lists)
@@ -84,10 +80,11 @@ fn count_sets(others: [List<Int>], left_out: Size, timeline: [Entry], max_spread
   var count: Size = 0, next: Picks = List.filled(others.size, 0), passed: Size = 0
   var latest = span_of(others, next).latest
   spec var sets = List<Picks>()
-  proof starts_on_course(others, next, max_spread)
   loop {
     invariant has_one_from_each(others, next) and count == sets.size and count <= next[0]
     invariant is_on_course(others, sets, next, max_spread) and is_latest(others, next, latest)
+
+    // The timeline is only read once, since no next item is ever among the entries passed.
     invariant has_passed(others, next, timeline, passed, left_out)
     decreases items_left(others, next, others.size)
 
@@ -107,7 +104,6 @@ fn count_sets(others: [List<Int>], left_out: Size, timeline: [Entry], max_spread
       latest = max(latest, others[list][next[list]])
     }
 
-    proof stays_passed(others, before, next, timeline, passed, left_out)
     proof fewer_left(others, before, next, others.size)
   }
 
@@ -131,10 +127,8 @@ fn find_earliest(
   claim every list in 0..others.size { others[result][next[result]] <= others[list][next[list]] }
 
   loop {
-    invariant has_passed(others, next, timeline, passed, left_out)
     decreases timeline.size - passed
 
-    proof none_is_earlier(others, left_out, next, timeline, passed)
     entry = timeline[passed]
     if entry.list != left_out {
       list = if entry.list < left_out { entry.list } else { entry.list - 1 }

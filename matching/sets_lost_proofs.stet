@@ -48,52 +48,6 @@ spec fn has_passed(
   }
 }
 
-proof fn stays_passed(
-  others: [List<Int>],
-  before: [Size],
-  after: [Size],
-  timeline: [Entry],
-  count: Int,
-  left_out: Int,
-) {
-  require all_ascending(others), has_passed(others, before, timeline, count, left_out)
-  require has_one_from_each(others, after), is_at_or_before(before, after)
-  claim has_passed(others, after, timeline, count, left_out)
-}
-
-// Each list's next item has an entry, and that hasn't been passed.
-proof fn none_is_earlier(
-  others: [List<Int>],
-  left_out: Int,
-  next: [Size],
-  timeline: [Entry],
-  at: Int,
-) {
-  require others.size > 0, is_timeline_of_others(timeline, others, left_out), at >= 0
-  require has_passed(others, next, timeline, at, left_out)
-  claim at < timeline.size
-  claim every list in 0..others.size { timeline[at].time <= others[list][next[list]] }
-
-  prove every list in 0..others.size {
-    at < timeline.size and timeline[at].time <= others[list][next[list]]
-  } by {
-    whole = among_all(list, left_out)
-    prove covers(timeline, whole, others[list])
-    prove any entry in timeline {
-      entry.list == whole and entry.time == others[list][next[list]]
-    }
-  }
-
-  prove at < timeline.size and timeline[at].time <= others[0][next[0]]
-}
-
-proof fn starts_on_course(lists: [List<Int>], next: Picks, max_spread: Int) {
-  require next.size == lists.size, every index in next { index == 0 }
-  claim is_on_course(lists, [], next, max_spread) by {
-    unfold is_on_course(lists, [], next, max_spread)
-  }
-}
-
 proof fn taking_keeps_course(
   lists: [List<Int>],
   sets: [Picks],
@@ -103,10 +57,7 @@ proof fn taking_keeps_course(
 ) {
   require is_on_course(lists, sets, before, max_spread), fits(lists, before, max_spread)
   require after.size == before.size, every list in 0..after.size { after[list] == before[list] + 1 }
-  claim is_on_course(lists, sets + [before], after, max_spread) by {
-    unfold is_on_course(lists, sets, before, max_spread)
-    unfold is_on_course(lists, sets + [before], after, max_spread)
-  }
+  claim is_on_course(lists, sets + [before], after, max_spread)
 }
 
 // An item can be skipped if it's too early for all that's left of another list.
@@ -125,10 +76,7 @@ proof fn skipping_keeps_course(
   }
 
   require after == before.with_item_at(list, before[list] + 1)
-  claim is_on_course(lists, sets, after, max_spread) by {
-    unfold is_on_course(lists, sets, before, max_spread)
-    unfold is_on_course(lists, sets, after, max_spread)
-  }
+  claim is_on_course(lists, sets, after, max_spread)
 }
 
 proof fn ends_with_greatest(
@@ -140,10 +88,7 @@ proof fn ends_with_greatest(
 ) {
   require is_on_course(lists, sets, next, max_spread), sets.size == count <= Size.max_items()
   require next.size == lists.size <= Size.max_items(), not has_one_from_each(lists, next)
-  claim is_greatest(lists, count, max_spread) by {
-    unfold is_on_course(lists, sets, next, max_spread)
-    none_has_more(lists, sets, next, max_spread)
-  }
+  claim is_greatest(lists, count, max_spread) by { none_has_more(lists, sets, next, max_spread) }
 }
 
 // The same sets will do, less their items from that list.
@@ -159,7 +104,6 @@ proof fn fewer_lists_lose_nothing(lists: [List<Int>], left_out: Int, count: Int,
     rival = sets.map(picks => all_but(picks, left_out))
     prove every at in 0..sets.size { fits(lists.without(left_out), rival[at], max_spread) }
     prove every at in 1..sets.size { is_before(rival[at - 1], rival[at]) }
-    prove are_valid(lists.without(left_out), rival, max_spread)
   }
 }
 

@@ -7,13 +7,10 @@ pub fn timeline_of(lists: [List<Int>]) -> List<Entry> {
 
   var timeline = List<Entry>()
   for list, times in lists {
-    invariant every entry in timeline { entry.list < lists.size }
     invariant every done in 0..list { covers(timeline, done, lists[done]) }
 
-    for at, time in times {
+    for time in times {
       invariant every entry in timeline { entry.list < lists.size }
-      invariant every done in 0..list { covers(timeline, done, lists[done]) }
-      invariant covers(timeline, list, times[..at])
 
       timeline.push(Entry { time, list })
     }
