@@ -9,8 +9,11 @@ import ../rules {
 import ./earliest {
   are_earliest, fewer_left, has_items_at, items_left, none_has_more, skips_nothing,
 }
-import ./picks { Picks, span_of }
+import ./picks { Picks, earliest_list, span_of }
 import ./timeline { Entry, covers, is_in_order, is_timeline, timeline_of }
+
+// With no more lists than this, looking through them all is faster than sorting a timeline.
+const few_lists = 4
 
 // `formed` is the number of sets that all the lists form together.
 pub fn count_sets_lost(lists: [List<Int>], formed: Size, max_spread: Int) -> List<Int> {
@@ -26,7 +29,7 @@ pub fn count_sets_lost(lists: [List<Int>], formed: Size, max_spread: Int) -> Lis
   could_gain = List.filled_by(lists.size, list => others_have_spare(lists, list, formed))
   if lists.size == 1 or not could_gain.has(true) { return List.filled(lists.size, 0) }
 
-  timeline = timeline_of(lists)
+  timeline = if lists.size > few_lists { timeline_of(lists) } else { List<Entry>() }
   var lost = List<Int>()
   for list in 0..lists.size {
     most = if could_gain[list] {
@@ -61,7 +64,7 @@ fn most_sets_without(
   max_spread: Int,
 ) -> Size {
   proved require lists.size > 1 and left_out < lists.size
-  proved require all_ascending(lists) and is_timeline(timeline, lists)
+  proved require all_ascending(lists) and (lists.size <= few_lists or is_timeline(timeline, lists))
   proved require every times in lists.without(left_out) { times.size > 0 }
   claim is_greatest(lists.without(left_out), result, max_spread)
 
@@ -70,11 +73,12 @@ fn most_sets_without(
 }
 
 // Counts the sets that `earliest_sets` would form from the other lists. That looks through every
-// list for the earliest item, which is too slow to repeat for each of them. Here the timeline says
-// which is the earliest, so the time for an item doesn't grow with the number of lists.
+// list for the earliest item, which is too slow to repeat for each of many lists. For those the
+// timeline says which is the earliest, so the time for an item doesn't grow with their number.
 fn count_sets(others: [List<Int>], left_out: Size, timeline: [Entry], max_spread: Int) -> Size {
   proved require others.size > 0 and every times in others { times.size > 0 }
-  proved require all_ascending(others) and is_timeline_of_others(timeline, others, left_out)
+  proved require all_ascending(others)
+  proved require others.size < few_lists or is_timeline_of_others(timeline, others, left_out)
   claim is_greatest(others, result, max_spread)
 
   var count: Size = 0, next: Picks = List.filled(others.size, 0), passed: Size = 0
@@ -89,7 +93,12 @@ fn count_sets(others: [List<Int>], left_out: Size, timeline: [Entry], max_spread
     decreases items_left(others, next, others.size)
 
     spec before = next
-    list = find_earliest(others, left_out, next, timeline, edit passed)
+    list = if others.size < few_lists {
+      earliest_list(others, next)
+    } else {
+      find_earliest(others, left_out, next, timeline, edit passed)
+    }
+
     if i128(latest) - others[list][next[list]] <= max_spread {
       count += 1
       for edit index in next { index += 1 }
