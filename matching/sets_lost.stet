@@ -69,6 +69,15 @@ fn most_sets_without(
   claim is_greatest(lists.without(left_out), result, max_spread)
 
   others = lists[..left_out] + lists[left_out + 1..]
+
+  // Without this step and the next, the proof takes a search that's too long for a user's project.
+  proof others_stay_ascending(lists, left_out)
+
+  // The others' items are all in the timeline, under the numbers that their lists had before.
+  prove if lists.size > few_lists { is_timeline_of_others(timeline, others, left_out) } by {
+    timeline_serves_others(timeline, lists, left_out)
+  }
+
   count_sets(others, left_out, timeline, max_spread)
 }
 

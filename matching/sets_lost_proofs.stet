@@ -30,6 +30,16 @@ spec fn is_timeline_of_others(timeline: [Entry], others: [List<Int>], left_out: 
     and is_in_order(timeline)
 }
 
+proof fn others_stay_ascending(lists: [List<Int>], left_out: Int) {
+  require all_ascending(lists), 0 <= left_out < lists.size
+  claim all_ascending(lists.without(left_out))
+}
+
+proof fn timeline_serves_others(timeline: [Entry], lists: [List<Int>], left_out: Int) {
+  require is_timeline(timeline, lists), 0 <= left_out < lists.size
+  claim is_timeline_of_others(timeline, lists.without(left_out), left_out)
+}
+
 // Each list's next item is later than its entries among the first `count`.
 spec fn has_passed(
   others: [List<Int>],
