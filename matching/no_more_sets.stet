@@ -51,6 +51,8 @@ proof fn stands_for_the_same_item(lists: [List<Int>], sets: [TimeSet], picks: [S
   claim lists[list][index] == spare_lists(lists, sets)[list][picks[list]]
 
   unused = unused_indexes(required_column(sets, list), lists[list].size)
+
+  // So `in_whole_lists` never falls back on 0.
   prove 0 <= unused[picks[list]] < lists[list].size
 }
 

@@ -72,9 +72,8 @@ fn most_sets_without(
 
   // Without this step and the next, the proof takes a search that's too long for a user's project.
   proof others_stay_ascending(lists, left_out)
-
-  // The others' items are all in the timeline, under the numbers that their lists had before.
   prove if lists.size > few_lists { is_timeline_of_others(timeline, others, left_out) } by {
+    // The others' items are all in the timeline, under the numbers that their lists had before.
     timeline_serves_others(timeline, lists, left_out)
   }
 
