@@ -3,8 +3,8 @@
 part sets_lost_proofs
 
 import ../rules {
-  all_ascending, are_sets_lost, are_valid, fits, follows, has_one_from_each, is_before, is_greatest,
-  is_most_possible,
+  all_ascending, are_sets_lost, are_valid, fits, follows, has_one_from_each, is_at_or_before,
+  is_before, is_greatest, is_most_possible,
 }
 import ./earliest {
   are_earliest, fewer_left, has_items_at, items_left, none_has_more, skips_nothing,
@@ -101,15 +101,10 @@ fn count_sets(others: [List<Int>], left_out: Size, timeline: [Entry], max_spread
     decreases items_left(others, next, others.size)
 
     spec before = next
-    list = if others.size < few_lists {
-      earliest_list(others, next)
-    } else {
-      find_earliest(others, left_out, next, timeline, edit passed)
-    }
-
+    list = find_earliest(others, left_out, next, timeline, edit passed)
     if i128(latest) - others[list][next[list]] <= max_spread {
       count += 1
-      for edit index in next { index += 1 }
+      step_all(edit next)
       proof taking_keeps_course(others, sets, before, next, max_spread)
       spec sets = sets + [before]
       if not has_items_at(others, next) { break }
@@ -121,11 +116,23 @@ fn count_sets(others: [List<Int>], left_out: Size, timeline: [Entry], max_spread
       latest = max(latest, others[list][next[list]])
     }
 
+    // Items only get later, so the entries that were passed still are.
+    proof stays_passed(others, before, next, timeline, passed, left_out)
     proof fewer_left(others, before, next, others.size)
   }
 
   proof ends_with_greatest(others, sets, count, next, max_spread)
   count
+}
+
+// With this loop inside `count_sets`, a user's project can't prove that a call ends. Only a run of
+// test/importer.sh with an empty cache shows that.
+fn step_all(edit next: Picks) {
+  proved require every index in next { index < Size.max_items() }
+  claim next.size == old next.size
+    and every list in 0..next.size { next[list] == (old next)[list] + 1 }
+
+  for edit index in next { index += 1 }
 }
 
 // Returns which of the other lists has the earliest next item. It and `next` number those lists
@@ -138,14 +145,19 @@ fn find_earliest(
   timeline: [Entry],
   edit passed: Size,
 ) -> Size {
-  proved require others.size > 0 and is_timeline_of_others(timeline, others, left_out)
+  proved require others.size > 0
+  proved require others.size < few_lists or is_timeline_of_others(timeline, others, left_out)
   proved require has_passed(others, next, timeline, passed, left_out)
   claim has_passed(others, next, timeline, passed, left_out) and result < others.size
   claim every list in 0..others.size { others[result][next[result]] <= others[list][next[list]] }
 
+  if others.size < few_lists { return earliest_list(others, next) }
   loop {
+    invariant has_passed(others, next, timeline, passed, left_out)
     decreases timeline.size - passed
 
+    // So there's always another entry, and the first that's still a next item is the earliest.
+    proof none_is_earlier(others, left_out, next, timeline, passed)
     entry = timeline[passed]
     if entry.list != left_out {
       list = if entry.list < left_out { entry.list } else { entry.list - 1 }

@@ -58,6 +58,45 @@ spec fn has_passed(
   }
 }
 
+proof fn stays_passed(
+  others: [List<Int>],
+  before: [Size],
+  after: [Size],
+  timeline: [Entry],
+  count: Int,
+  left_out: Int,
+) {
+  require all_ascending(others), has_passed(others, before, timeline, count, left_out)
+  require has_one_from_each(others, after), is_at_or_before(before, after)
+  claim has_passed(others, after, timeline, count, left_out)
+}
+
+// Each list's next item has an entry, and that hasn't been passed.
+proof fn none_is_earlier(
+  others: [List<Int>],
+  left_out: Int,
+  next: [Size],
+  timeline: [Entry],
+  at: Int,
+) {
+  require others.size > 0, is_timeline_of_others(timeline, others, left_out), at >= 0
+  require has_passed(others, next, timeline, at, left_out)
+  claim at < timeline.size
+  claim every list in 0..others.size { timeline[at].time <= others[list][next[list]] }
+
+  prove every list in 0..others.size {
+    at < timeline.size and timeline[at].time <= others[list][next[list]]
+  } by {
+    whole = among_all(list, left_out)
+    prove covers(timeline, whole, others[list])
+    prove any entry in timeline {
+      entry.list == whole and entry.time == others[list][next[list]]
+    }
+  }
+
+  prove at < timeline.size and timeline[at].time <= others[0][next[0]]
+}
+
 proof fn taking_keeps_course(
   lists: [List<Int>],
   sets: [Picks],
