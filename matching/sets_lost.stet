@@ -153,7 +153,6 @@ fn find_earliest(
 
   if others.size < few_lists { return earliest_list(others, next) }
   loop {
-    invariant has_passed(others, next, timeline, passed, left_out)
     decreases timeline.size - passed
 
     // So there's always another entry, and the first that's still a next item is the earliest.

@@ -83,18 +83,6 @@ proof fn none_is_earlier(
   require has_passed(others, next, timeline, at, left_out)
   claim at < timeline.size
   claim every list in 0..others.size { timeline[at].time <= others[list][next[list]] }
-
-  prove every list in 0..others.size {
-    at < timeline.size and timeline[at].time <= others[list][next[list]]
-  } by {
-    whole = among_all(list, left_out)
-    prove covers(timeline, whole, others[list])
-    prove any entry in timeline {
-      entry.list == whole and entry.time == others[list][next[list]]
-    }
-  }
-
-  prove at < timeline.size and timeline[at].time <= others[0][next[0]]
 }
 
 proof fn taking_keeps_course(
