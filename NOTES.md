@@ -13,6 +13,11 @@ None.
 7. Every item is either in a set or reported as unused, with a reason that's true.
 8. If I make a required list optional and call again, I gain exactly the sets that its `sets_lost` said, so long as another list is still required.
 9. No list costs me more sets than the one that's named as the bottleneck.
+10. All that a live run hands out, put together, is exactly what one call gives on the accepted readings, however I interleave the lists and whenever I promise or take.
+11. Once every list's clock is more than the spread past a break, I can take every set up to that break, and every leftover that's at least the spread before it.
+12. A refused reading or promise changes nothing, and nor does looking.
+13. While breaks keep coming and I keep taking, a live run's memory doesn't grow with its length.
+14. A program that imports the package can be released.
 
 ## Other rules
 - The caller says which lists are optional by passing them apart from the required ones, so a set's required members never have to be unwrapped.
@@ -28,3 +33,9 @@ None.
 - A required list's sets lost are the greatest number of sets that the other required lists could form at the same spread, less the number formed now. The figure is never negative, and is 0 if only one list is required.
 - The bottleneck is the required list with the most sets lost. Among those that tie, even at 0, it's the one with the most holdups, and then the first. It's none when no required item is left over.
 - A slow list costs sets, so it may be named when a faster one has stopped. The package doesn't guess which is at fault.
+- A live matcher checks its start as the one call does, so having no required list is named before a negative spread.
+- A reading at exactly its list's clock is accepted. A promise that's earlier than the clock is accepted too, and does nothing.
+- A list that hasn't been heard from accepts any time, and nothing is ready until it has a reading or a promise. That goes for optional lists too.
+- An optional list's leftover is ready along with the sets up to the same break, since no later reading could change it. Nothing else is ready sooner than rule 11 asks.
+- Each take lists its leftovers as the one call does, list by list with the required lists first.
+- A reading is held until it's taken, even if it's ready. Asking what finishing would give leaves out the sets and leftovers that were taken, but its figures are for the whole run.
