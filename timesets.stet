@@ -8,6 +8,7 @@ pub module
 import ./attachment_rules {
   are_best_attached, has_optional_reason, leaves_no_room, required_spans, whole_spans,
 }
+import ./live/matcher
 import ./matching/assemble { with_optional_items }
 import ./matching/earliest { earliest_sets }
 import ./matching/holdups { count_holdups, find_bottleneck }
@@ -107,6 +108,24 @@ InputError is Shown {
       :no_required_list => "at least one list has to be required"
       :negative_spread => "the allowed spread can't be negative"
       :unsorted(list, index) => "item {index} of {list} is earlier than the one before it"
+    }
+  }
+}
+
+// Matches readings as they arrive, for a caller who can't wait for the whole recording.
+pub type LiveMatcher = matcher.LiveMatcher
+
+// Why a live matcher refused a reading or a promise.
+pub type FeedError =
+  | no_such_list(list: ListId)
+  // The reading is earlier than its list's clock, which is the latest time fed or promised for it.
+  | too_early(list: ListId, clock: Int)
+
+FeedError is Shown {
+  fn text(self) -> Text {
+    match self {
+      :no_such_list(list) => "there's no {list}"
+      :too_early(list, clock) => "{list} can't have a reading before {clock}"
     }
   }
 }
