@@ -4,7 +4,10 @@ pub type Lane {
   // The latest time that was fed or promised. No reading can be earlier than where it starts.
   pub readonly clock: Int = Int.min_value(),
   pub readonly times: Deque<Int> = Deque(),
-}
+  // The sweep has left the times before `window_start`, and hasn't reached those from `window_end`.
+  window_start: Size = 0,
+  window_end: Size = 0,
+} where window_start <= window_end <= times.size
 
 pub fn Lane.new() -> Lane { Lane {} }
 
@@ -18,3 +21,22 @@ pub fn Lane.add(edit self, time: Int) -> Size {
 }
 
 pub fn Lane.promise(edit self, time: Int) { @clock = max(@clock, time) }
+
+// The earliest reading that the sweep hasn't left behind.
+pub fn Lane.next_time(self) -> Int? { @times.get(@window_start) }
+
+pub fn Lane.in_window(self) -> Size { @window_end - @window_start }
+
+// Brings one more reading into the window and returns its time, if there's one by this deadline.
+pub fn Lane.enter_window(edit self, deadline: i128) -> Int? {
+  time = try @times.get(@window_end)
+  if time > deadline { return none }
+  @window_end += 1
+  time
+}
+
+pub fn Lane.leave_window(edit self) {
+  require @in_window() > 0
+
+  @window_start += 1
+}

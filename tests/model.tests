@@ -129,3 +129,30 @@ pub fn bottleneck(lost: [Int], holdups: [Int]) -> Size? {
   most = tied.map(list => holdups[list]).max()
   tied.filter(list => holdups[list] == most).first()
 }
+
+// For each possible set, with any choice of optional members, the times of its first and last.
+pub fn possible_spans(call: Call) -> List<(Int, Int)> {
+  var spans: List<(Int, Int)> = [(Int.max_value(), Int.min_value())]
+  for times in call.required { spans = with_one_of(times, spans, call.max_spread) }
+  for times in call.optional { spans += with_one_of(times, spans, call.max_spread) }
+
+  spans
+}
+
+fn with_one_of(times: [Int], spans: [(Int, Int)], max_spread: Int) -> List<(Int, Int)> {
+  var wider = spans
+    .flat_map(((first, last)) => times.map(time => (min(first, time), max(last, time))))
+    .filter(((first, last)) => last - first <= max_spread)
+    .sorted()
+  wider.dedup()
+  wider
+}
+
+// The latest time up to the limit that no possible set has members on both sides of.
+pub fn last_break(call: Call, limit: Int) -> Int {
+  spans = possible_spans(call)
+  var time = limit
+  while spans.any(((first, last)) => first <= time < last) { time -= 1 }
+
+  time
+}

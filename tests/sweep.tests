@@ -1,0 +1,50 @@
+import ../live/lane { Lane }
+import ../live/sweep { Sweep }
+import ./model { Call, OptionalLists, RequiredLists, Spread }
+
+fn lanes_of(call: Call) -> List<Lane> {
+  (call.required + call.optional).map(times => {
+    var lane = Lane()
+    for time in times { _ = lane.add(time) }
+
+    lane
+  })
+}
+
+fn last_break(call: Call, horizon: Int) -> i128 {
+  var sweep = Sweep(call.required.size, call.max_spread), lanes = lanes_of(call)
+  sweep.advance(edit lanes, horizon)
+  sweep.last_break
+}
+
+test "readings that no possible set joins have a break between them, however close they are" {
+  expect last_break(Call { required: [[0, 1, 2]], max_spread: 5, optional: [] }, 1) == 1
+  expect last_break(Call { required: [[0], [2], []], max_spread: 5, optional: [] }, 1) == 1
+}
+
+test "an optional reading can close a break" {
+  expect last_break(Call { required: [[0], [0]], max_spread: 5, optional: [[5]] }, 4) == -1
+  expect last_break(Call { required: [[0], [0]], max_spread: 5, optional: [[6]] }, 4) == 4
+}
+
+fn check_breaks(call: Call, stride: Int) {
+  var sweep = Sweep(call.required.size, call.max_spread), lanes = lanes_of(call)
+  for step in 0..=24 / stride {
+    horizon = step * stride - 7
+    sweep.advance(edit lanes, horizon)
+    expect sweep.last_break == model.last_break(call, horizon)
+  }
+}
+
+test "the last break is the one that a search of every possible set finds" (
+  required: RequiredLists,
+  max_spread: Spread,
+  optional: OptionalLists,
+) {
+  call = Call { required: model.in_order(required), max_spread, optional: model.in_order(optional) }
+  for stride in [1, 5] { check_breaks(call, stride) }
+}
+
+test "so it is with many lists" (seed: u64) {
+  for call in model.calls_with_many_lists(seed) { check_breaks(call, 2) }
+}
