@@ -4,6 +4,7 @@
 // its earliest member, so a time is a break unless one of those windows joins its two sides.
 
 import ./lane { Lane }
+import ./tally { Tally }
 
 // Earlier than any reading, and so always a break.
 const before_all = i128(Int.min_value()) - 1
@@ -16,10 +17,12 @@ pub type Sweep {
   // The latest member of any possible set that starts at a reading that's been passed.
   joined_until: i128 = before_all,
   pub readonly last_break: i128 = before_all,
+  // This is told of each required reading that enters or leaves the window.
+  pub readonly tally: Tally,
 }
 
 pub fn Sweep.new(required_lists: Size, max_spread: Int) -> Sweep {
-  Sweep { max_spread, required_lists }
+  Sweep { max_spread, required_lists, tally: Tally(required_lists) }
 }
 
 // Finds the last break up to the horizon, and only looks at what earlier calls haven't passed. All
@@ -30,14 +33,18 @@ pub fn Sweep.advance(edit self, edit lanes: [Lane], horizon: i128) {
     @fill_window(edit lanes, i128(start) + @max_spread)
     if joins_its_readings(lanes, @required_lists) { @joined_until = @latest }
     lanes[list].leave_window()
+    if list < @required_lists { @tally.leave(list, lanes[list].in_window()) }
   }
 
   if @joined_until <= horizon { @last_break = horizon }
 }
 
 fn Sweep.fill_window(edit self, edit lanes: [Lane], deadline: i128) {
-  for edit lane in lanes {
-    while lane.enter_window(deadline) is some(time) { @latest = max(@latest, time) }
+  for list, edit lane in lanes {
+    while lane.enter_window(deadline) is some(time) {
+      @latest = max(@latest, time)
+      if list < @required_lists { @tally.enter(list) }
+    }
   }
 }
 

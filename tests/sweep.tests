@@ -48,3 +48,26 @@ test "the last break is the one that a search of every possible set finds" (
 test "so it is with many lists" (seed: u64) {
   for call in model.calls_with_many_lists(seed) { check_breaks(call, 2) }
 }
+
+fn check_tally(call: Call) {
+  var sweep = Sweep(call.required.size, call.max_spread), lanes = lanes_of(call)
+  sweep.advance(edit lanes, Int.max_value())
+  formed = model.longest_chain(model.possible_sets(call.required, call.max_spread))
+  expect sweep.tally.sets_lost(formed) == model.sets_lost(call.required, call.max_spread)
+}
+
+test "the tally's sets lost are those that a search finds" (
+  required: RequiredLists,
+  max_spread: Spread,
+  optional: OptionalLists,
+) {
+  check_tally(Call {
+    required: model.in_order(required),
+    max_spread,
+    optional: model.in_order(optional),
+  })
+}
+
+test "so they are with many lists" (seed: u64) {
+  for call in model.calls_with_many_lists(seed) { check_tally(call) }
+}
