@@ -267,7 +267,7 @@ pub spec fn are_sets_lost(lost: [Int], lists: [List<Int>], formed: Int, max_spre
 }
 
 // It has the most sets lost. Of the lists with as many, it's the first with the most holdups.
-spec fn is_worst(worst: Int, sets_lost: [Int], holdups: [Int]) -> Bool {
+pub spec fn is_worst(worst: Int, sets_lost: [Int], holdups: [Int]) -> Bool {
   0 <= worst < sets_lost.size
     and holdups.size == sets_lost.size
     and every list in 0..sets_lost.size {

@@ -115,6 +115,10 @@ InputError is Shown {
 // Matches readings as they arrive, for a caller who can't wait for the whole recording.
 pub type LiveMatcher = matcher.LiveMatcher
 
+// The sets and leftovers that a live run can hand out, since no later reading could change them.
+// They're ordered as a Matching's are, and their indexes count from the start of the run.
+pub data Ready { sets: List<TimeSet>, leftovers: List<Leftover> }
+
 // Why a live matcher refused a reading or a promise.
 pub type FeedError =
   | no_such_list(list: ListId)
@@ -277,7 +281,7 @@ pub fn form_sets(required: [List<Int>], max_spread: Int, optional: [List<Int>] =
 }
 
 // This isn't given the optional lists, so they have no say, as proved.stet claims.
-fn choose_members(required: [List<Int>], max_spread: Int) -> List<Picks> {
+internal fn choose_members(required: [List<Int>], max_spread: Int) -> List<Picks> {
   proved require required.size > 0 and all_ascending(required)
 
   tightened(required, earliest_sets(required, max_spread), proof_only(max_spread))

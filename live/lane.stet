@@ -4,6 +4,8 @@ pub type Lane {
   // The latest time that was fed or promised. No reading can be earlier than where it starts.
   pub readonly clock: Int = Int.min_value(),
   pub readonly times: Deque<Int> = Deque(),
+  // How many came before those, and so the index of the first.
+  pub readonly matched: Size = 0,
   // The sweep has left the times before `window_start`, and hasn't reached those from `window_end`.
   window_start: Size = 0,
   window_end: Size = 0,
@@ -17,7 +19,7 @@ pub fn Lane.add(edit self, time: Int) -> Size {
 
   @clock = time
   @times.push_back(time)
-  @times.size - 1
+  @matched + @times.size - 1
 }
 
 pub fn Lane.promise(edit self, time: Int) { @clock = max(@clock, time) }
@@ -39,4 +41,18 @@ pub fn Lane.leave_window(edit self) {
   require @in_window() > 0
 
   @window_start += 1
+}
+
+// Removes and returns the times up to a break that the sweep has found.
+pub fn Lane.cut(edit self, last_break: i128) -> List<Int> {
+  var cut = List<Int>()
+  while @window_start > 0 and @times[0] <= last_break {
+    cut.push(@times[0])
+    @window_start -= 1
+    @window_end -= 1
+    @times.pop_front()
+    @matched += 1
+  }
+
+  cut
 }

@@ -1,7 +1,11 @@
 // Matches readings as they arrive, with the same outcome as one call on the whole recording.
 
-import ../timesets { FeedError, InputError, ListId, Matching, form_sets }
+import ../matching/holdups { worst_list }
+import ../timesets { FeedError, InputError, ListId, Matching, Ready }
 import ./lane { Lane }
+import ./pending { Pending }
+import ./stretch { Stretch, match_stretch }
+import ./sweep { Sweep }
 
 // It's unique so that `finish` uses it up, and feeding it afterwards doesn't compile.
 pub unique type LiveMatcher {
@@ -9,6 +13,9 @@ pub unique type LiveMatcher {
   required_lists: Size,
   // The required lists, and then the optional ones.
   lanes: List<Lane>,
+  sweep: Sweep,
+  pending: Pending,
+  sets_formed: Size = 0,
 }
 
 // Starts a run with this many lists of each kind.
@@ -23,6 +30,8 @@ pub fn LiveMatcher.new(
     max_spread,
     required_lists,
     lanes: List.filled(required_lists + optional_lists, Lane()),
+    sweep: Sweep(required_lists, max_spread),
+    pending: Pending(required_lists),
   }
 }
 
@@ -44,19 +53,41 @@ pub fn LiveMatcher.promise_all(edit self, time: Int) {
 }
 
 // How many readings have been accepted and not yet handed out.
-pub fn LiveMatcher.held(self) -> Int { @lanes.sum(lane => lane.times.size) }
+pub fn LiveMatcher.held(self) -> Int { @lanes.sum(lane => lane.times.size) + @pending.count() }
 
 // Returns what `finish` would, and lets the run go on.
 pub fn LiveMatcher.preview(self) -> Matching {
-  LiveMatcher { max_spread: @max_spread, required_lists: @required_lists, lanes: @lanes }.finish()
+  LiveMatcher {
+    max_spread: @max_spread,
+    required_lists: @required_lists,
+    lanes: @lanes,
+    sweep: @sweep,
+    pending: @pending,
+    sets_formed: @sets_formed,
+  }.finish()
 }
 
 // Ends the run, and returns its sets, leftovers and figures.
 pub fn LiveMatcher.finish(take self) -> Matching {
-  lists = @lanes.map(lane => lane.times.into_list())
-  form_sets(lists[..@required_lists], @max_spread, lists[@required_lists..]) catch _ {
-    panic("the start and every reading were checked")
-  }
+  // With no more to come, there's a break a whole spread after every reading.
+  Ready { sets, leftovers } = @hand_out(i128(Int.max_value()) + @max_spread)
+  (holdups, sets_lost) = (@pending.holdups, @sweep.tally.sets_lost(@sets_formed))
+  is_any_left = @lanes[..@required_lists].any(lane => lane.matched > @sets_formed)
+  bottleneck = if is_any_left { some(worst_list(sets_lost, holdups)) } else { none }
+  Matching { sets, leftovers, holdups, sets_lost, bottleneck }
+}
+
+// Hands out what the last break up to the horizon makes ready. All the readings up to one spread
+// after the horizon must have arrived.
+fn LiveMatcher.hand_out(edit self, horizon: i128) -> Ready {
+  @sweep.advance(edit @lanes, horizon)
+
+  var stretch = Stretch { lists: [], first_indexes: @lanes.map(lane => lane.matched) }
+  for edit lane in @lanes { stretch.lists.push(lane.cut(@sweep.last_break)) }
+
+  Ready { sets, leftovers } = match_stretch(stretch, @required_lists, @max_spread, edit @pending)
+  @sets_formed += sets.size
+  Ready { sets, leftovers: @pending.release(@sweep.last_break, @max_spread) + leftovers }
 }
 
 fn LiveMatcher.position_of(self, list: ListId) -> Size fails FeedError {

@@ -1,6 +1,6 @@
 // Counts how often each required list held things up, and picks the bottleneck.
 
-import ../rules { all_ascending, are_holdups, count_held_up, is_bottleneck, reaches }
+import ../rules { all_ascending, are_holdups, count_held_up, is_bottleneck, is_worst, reaches }
 import ../timesets { Leftover }
 import ./leftovers { has_item_in_reach }
 
@@ -29,6 +29,12 @@ pub fn find_bottleneck(leftovers: [Leftover], sets_lost: [Int], holdups: [Int]) 
   claim is_bottleneck(result, leftovers, sets_lost, holdups)
 
   if not leftovers.any(leftover => leftover.list is :required(_)) { return none }
+  worst_list(sets_lost, holdups)
+}
+
+pub fn worst_list(sets_lost: [Int], holdups: [Int]) -> Size {
+  proved require sets_lost.size == holdups.size > 0
+  claim is_worst(result, sets_lost, holdups)
 
   var worst: Size = 0
   for list in 1..sets_lost.size {

@@ -149,7 +149,12 @@ fn vacant_spans(spans: [Span], items: [Size?], max_spread: ProofOnly<Int>) -> Li
   vacant
 }
 
-fn required_reason(lists: [List<Int>], spare: [List<Int>], time: Int, max_spread: Int) -> Reason {
+pub fn required_reason(
+  lists: [List<Int>],
+  spare: [List<Int>],
+  time: Int,
+  max_spread: Int,
+) -> Reason {
   claim if all_ascending(lists) and all_ascending(spare) {
     is_required_reason(lists, spare, time, max_spread, result)
   }

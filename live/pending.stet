@@ -1,0 +1,69 @@
+// Keeps the unused required readings until their reasons are final.
+//
+// A reason or a holdup depends on every reading in reach, even one on the other side of a break. So
+// a leftover waits until those after it are matched, and those before it are remembered for it.
+
+import ../matching/leftovers { has_item_in_reach, required_reason }
+import ../timesets { Leftover }
+
+// Each field has an entry for each required list.
+pub type Pending {
+  waiting: List<Deque<Reading>>,
+  // The times of the recent readings that have been through matching.
+  recent: List<List<Int>>,
+  // Those of them that are in no set.
+  spare: List<List<Int>>,
+  // Counts the leftovers that have been released.
+  pub readonly holdups: List<Int>,
+}
+
+data Reading { index: Size, time: Int }
+
+pub fn Pending.new(required_lists: Size) -> Pending {
+  Pending {
+    waiting: List.filled(required_lists, Deque()),
+    recent: List.filled(required_lists, []),
+    spare: List.filled(required_lists, []),
+    holdups: List.filled(required_lists, 0),
+  }
+}
+
+pub fn Pending.count(self) -> Int { @waiting.sum(readings => readings.size) }
+
+pub fn Pending.add_used(edit self, list: Size, time: Int) { @recent[list].push(time) }
+
+pub fn Pending.add_unused(edit self, list: Size, index: Size, time: Int) {
+  @recent[list].push(time)
+  @spare[list].push(time)
+  @waiting[list].push_back(Reading { index, time })
+}
+
+// Returns the leftovers that have nothing in reach after this break. Every reading up to the break
+// must have been added.
+pub fn Pending.release(edit self, last_break: i128, max_spread: Int) -> List<Leftover> {
+  deadline = last_break - max_spread
+  var leftovers = List<Leftover>()
+  for list, edit readings in @waiting {
+    while readings.first() is some(Reading { index, time }) and time <= deadline {
+      reason = required_reason(@recent, @spare, time, max_spread)
+      leftovers.push(Leftover { list: :required(list), index, time, reason })
+      for other, times in @spare {
+        if not has_item_in_reach(times, time, max_spread) { @holdups[other] += 1 }
+      }
+
+      readings.pop_front()
+    }
+  }
+
+  for edit times in @recent { forget(edit times, deadline - max_spread) }
+  for edit times in @spare { forget(edit times, deadline - max_spread) }
+
+  leftovers
+}
+
+// Drops the older half of the times, once none of it is after `stale`. Dropping each at once would
+// move all of the others every time.
+fn forget(edit times: List<Int>, stale: i128) {
+  middle = times.size / 2
+  if times.get(middle) is some(time) and time <= stale { times.remove_range(0, middle + 1) }
+}
