@@ -52,6 +52,15 @@ pub fn LiveMatcher.promise_all(edit self, time: Int) {
   for edit lane in @lanes { lane.promise(time) }
 }
 
+// Hands out the sets and leftovers that are ready. Each comes once, and is final.
+pub fn LiveMatcher.take_ready(edit self) -> Ready {
+  var slowest = Int.max_value()
+  for lane in @lanes { slowest = min(slowest, lane.clock) }
+
+  // A list can still have a reading at its clock, so that has to be more than the spread away.
+  @hand_out(i128(slowest) - @max_spread - 1)
+}
+
 // How many readings have been accepted and not yet handed out.
 pub fn LiveMatcher.held(self) -> Int { @lanes.sum(lane => lane.times.size) + @pending.count() }
 
@@ -67,7 +76,8 @@ pub fn LiveMatcher.preview(self) -> Matching {
   }.finish()
 }
 
-// Ends the run, and returns its sets, leftovers and figures.
+// Ends the run, and returns the sets and leftovers that weren't taken, with the figures for the
+// whole run.
 pub fn LiveMatcher.finish(take self) -> Matching {
   // With no more to come, there's a break a whole spread after every reading.
   Ready { sets, leftovers } = @hand_out(i128(Int.max_value()) + @max_spread)

@@ -1,14 +1,20 @@
-import timesets { FeedError, Leftover, ListId, LiveMatcher, Matching, Reason, TimeSet }
+import timesets { FeedError, Leftover, ListId, LiveMatcher, Matching, Ready, TimeSet }
 
 const a = ListId.required(0)
 const b = ListId.required(1)
 const t = ListId.optional(0)
+const nothing = Ready { sets: [], leftovers: [] }
 
 fn feed_all(edit matcher: LiveMatcher, readings: [(ListId, Int)]) {
   for (list, time) in readings { matcher.feed(list, time) }
 }
 
 fn members(sets: [TimeSet]) -> List<List<Size>> { sets.map(set => set.required) }
+
+// One of A's items, for which B has no item in reach.
+fn unpartnered(index: Size, time: Int) -> Leftover {
+  Leftover { list: a, index, time, reason: :no_partner(1) }
+}
 
 test "a run needs a required list, and a spread that isn't negative" {
   expect LiveMatcher(0, 5, optional_lists: 1) fails :no_required_list
@@ -62,6 +68,7 @@ test "a refusal says what's wrong" {
 test "with a wide spread, the last reading can change the first set" {
   var matcher = LiveMatcher(2, 25)
   feed_all(edit matcher, [(a, 0), (b, 20), (a, 33), (b, 53), (a, 66), (b, 86)])
+  expect matcher.take_ready() == nothing
   expect matcher.held() == 6
 
   so_far = matcher.preview()
@@ -78,6 +85,7 @@ test "with a wide spread, the last reading can change the first set" {
 test "a reading at its list's clock can still change the sets" {
   var matcher = LiveMatcher(2, 5)
   feed_all(edit matcher, [(a, 0), (a, 5), (b, 5)])
+  expect matcher.take_ready() == nothing
 
   so_far = matcher.preview()
   expect members(so_far.sets) == [[1, 0]]
@@ -86,4 +94,101 @@ test "a reading at its list's clock can still change the sets" {
   matcher.feed(b, 5)
   matching = matcher.finish()
   expect members(matching.sets) == [[0, 0], [1, 1]] and matching.leftovers.is_empty()
+}
+
+const first_set = TimeSet { required: [1, 0], optional: [none], earliest: 30, spread: 3 }
+const second_set = TimeSet { required: [3, 1], optional: [0], earliest: 95, spread: 9 }
+const late_temperature = Leftover { list: t, index: 1, time: 400, reason: :no_set_in_reach }
+
+test "each set is handed out once no later reading could change it" {
+  var matcher = LiveMatcher(2, 10, optional_lists: 1)
+  feed_all(edit matcher, [(a, 0), (b, 30), (a, 33), (a, 66), (t, 95), (a, 100), (b, 104)])
+  expect matcher.take_ready()
+    == Ready { sets: [first_set], leftovers: [unpartnered(0, 0), unpartnered(2, 66)] }
+
+  feed_all(edit matcher, [(a, 133), (t, 400)])
+  expect matcher.take_ready() == nothing
+
+  matcher.promise_all(115)
+  expect matcher.take_ready() == Ready { sets: [second_set], leftovers: [] }
+  expect matcher.finish() == Matching {
+    sets: [],
+    leftovers: [unpartnered(4, 133), late_temperature],
+    holdups: [0, 3],
+    sets_lost: [0, 3],
+    bottleneck: 1,
+  }
+}
+
+test "feeding one whole list after another gives the same" {
+  var matcher = LiveMatcher(2, 10, optional_lists: 1)
+  feed_all(edit matcher, [(t, 95), (t, 400), (b, 30), (b, 104)])
+  feed_all(edit matcher, [(a, 0), (a, 33), (a, 66), (a, 100), (a, 133)])
+  expect matcher.finish() == Matching {
+    sets: [first_set, second_set],
+    leftovers: [unpartnered(0, 0), unpartnered(2, 66), unpartnered(4, 133), late_temperature],
+    holdups: [0, 3],
+    sets_lost: [0, 3],
+    bottleneck: 1,
+  }
+}
+
+test "a promise keeps a slow list from stalling the others" {
+  var matcher = LiveMatcher(2, 2)
+  feed_all(edit matcher, [(a, 0), (b, 0), (a, 10), (a, 20), (a, 30)])
+  expect matcher.take_ready() == nothing
+
+  matcher.promise(b, 30)
+  ready = matcher.take_ready()
+  expect members(ready.sets) == [[0, 0]]
+  expect ready.leftovers == [unpartnered(1, 10), unpartnered(2, 20)]
+  expect matcher.held() == 1
+
+  matcher.feed(b, 30)
+  rest = matcher.finish()
+  expect members(rest.sets) == [[3, 1]] and rest.leftovers.is_empty()
+  expect rest.holdups == [0, 2] and rest.sets_lost == [0, 2] and rest.bottleneck == 1
+}
+
+test "a set waits for the optional lists too" {
+  var matcher = LiveMatcher(2, 5, optional_lists: 1)
+  feed_all(edit matcher, [(a, 0), (b, 1), (a, 100), (b, 101)])
+  expect matcher.take_ready() == nothing
+
+  matcher.feed(t, 2)
+  matcher.promise(t, 8)
+  expect matcher.take_ready().sets
+    == [TimeSet { required: [0, 0], optional: [0], earliest: 0, spread: 2 }]
+  expect matcher.finish().sets
+    == [TimeSet { required: [1, 1], optional: [none], earliest: 100, spread: 1 }]
+}
+
+test "a break is found with the widest spread, between the ends of the Ints" {
+  (lowest, highest) = (Int.min_value(), Int.max_value())
+  var matcher = LiveMatcher(2, highest)
+  feed_all(edit matcher, [(a, lowest), (b, -1), (a, highest), (b, highest)])
+  expect matcher.take_ready().sets
+    == [TimeSet { required: [0, 0], optional: [], earliest: lowest, spread: highest }]
+  expect matcher.finish().sets
+    == [TimeSet { required: [1, 1], optional: [], earliest: highest, spread: 0 }]
+}
+
+test "a leftover's reason counts a reading in reach that was handed out before it" {
+  var matcher = LiveMatcher(3, 5)
+  feed_all(edit matcher, [(:required(2), 0), (a, 0), (b, 5), (a, 10)])
+  matcher.promise_all(11)
+  expect members(matcher.take_ready().sets) == [[0, 0, 0]]
+  expect matcher.finish().leftovers
+    == [Leftover { list: a, index: 1, time: 10, reason: :no_partner(2) }]
+}
+
+test "the sets lost count those that would cross a break" {
+  var matcher = LiveMatcher(3, 5)
+  for (list, time) in [(a, 0), (b, 5), (a, 10), (b, 15), (a, 20), (b, 25)] {
+    matcher.promise_all(time)
+    _ = matcher.take_ready()
+    matcher.feed(list, time)
+  }
+
+  expect matcher.finish().sets_lost == [0, 0, 3]
 }
