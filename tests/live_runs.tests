@@ -1,7 +1,209 @@
-// Whole live runs, compared with the one call.
+// Whole live runs, compared at every step with the one call and with a search for the last break.
 
-import timesets { LiveMatcher, form_sets }
+import random
+import timesets { Leftover, ListId, LiveMatcher, Matching, Ready, TimeSet, form_sets }
 import ./model { Call, OptionalLists, RequiredLists, Spread }
+
+// A live matcher, beside a plain record of what it was given and what it has handed out.
+type Run {
+  matcher: LiveMatcher,
+  max_spread: Int,
+  required_lists: Size,
+  // These two have the required lists, and then the optional ones.
+  accepted: List<List<Int>>,
+  clocks: List<Int?>,
+  sets: List<TimeSet> = [],
+  leftovers: List<Leftover> = [],
+}
+
+fn Run.new(call: Call) -> Run {
+  lists = call.required.size + call.optional.size
+  Run {
+    matcher: LiveMatcher(call.required.size, call.max_spread, call.optional.size),
+    max_spread: call.max_spread,
+    required_lists: call.required.size,
+    accepted: List.filled(lists, []),
+    clocks: List.filled(lists, none),
+  }
+}
+
+fn Run.id(self, list: Size) -> ListId {
+  if list < @required_lists { :required(list) } else { :optional(list - @required_lists) }
+}
+
+fn Run.note_time(edit self, list: Size, time: Int) {
+  @clocks[list] = max(@clocks[list] else time, time)
+}
+
+fn Run.feed(edit self, list: Size, time: Int) {
+  id = @id(list)
+  if @clocks[list] is some(clock) and time < clock {
+    expect @matcher.feed(id, time) fails :too_early(named, given) and named == id and given == clock
+    return
+  }
+
+  expect @matcher.feed(id, time) == @accepted[list].size
+  @accepted[list].push(time)
+  @note_time(list, time)
+}
+
+fn Run.promise(edit self, list: Size, time: Int) {
+  @matcher.promise(@id(list), time)
+  @note_time(list, time)
+}
+
+fn Run.promise_all(edit self, time: Int) {
+  @matcher.promise_all(time)
+  for list in 0..@clocks.size { @note_time(list, time) }
+}
+
+fn Run.call(self) -> Call {
+  Call {
+    required: @accepted[..@required_lists],
+    max_spread: @max_spread,
+    optional: @accepted[@required_lists..],
+  }
+}
+
+// The sort is stable, so each list's leftovers stay in the order that they came in.
+fn by_list(leftovers: [Leftover]) -> List<Leftover> {
+  leftovers.sorted_by(leftover => match leftover.list {
+    :required(list) => (0, list)
+    :optional(list) => (1, list)
+  })
+}
+
+// Whatever is still to come, the run could end here, so this also shows that nothing came too soon.
+fn Run.check_whole(self, rest: Matching) {
+  call = @call()
+  expect Matching {
+    ..rest,
+    sets: @sets + rest.sets,
+    leftovers: by_list(@leftovers + rest.leftovers),
+  } == form_sets(call.required, call.max_spread, call.optional)
+}
+
+fn Run.check_held(self) {
+  used = @sets.sum(set => set.required.size + set.optional.count(item => item is not none))
+  expect @matcher.held() == @accepted.sum(times => times.size) - used - @leftovers.size
+}
+
+fn Run.take_ready(edit self) {
+  Ready { sets, leftovers } = @matcher.take_ready()
+  expect leftovers == by_list(leftovers)
+  @sets.append(sets)
+  @leftovers.append(leftovers)
+  @check_whole(@matcher.preview())
+}
+
+fn Run.check_nothing_is_kept_back(self) {
+  if @clocks.has(none) { return }
+  slowest = @clocks.filter_map(clock => clock).min() else panic("there's a required list")
+  last_break = model.last_break(@call(), slowest - @max_spread - 1)
+  rest = @matcher.preview()
+  expect rest.sets.all(set => set.earliest > last_break)
+  expect rest.leftovers.all(leftover => leftover.time > last_break - @max_spread)
+}
+
+// Feeds the call's readings in a random order of lists, among promises, takes and late readings.
+fn check_run(call: Call, edit rng: random.Rng) {
+  lists = call.required + call.optional
+  var run = Run(call)
+
+  // In some runs the lists keep pace, and in others one gets far ahead.
+  (disorder, takes) = (rng.below(4), 1 + rng.below(3))
+  loop {
+    next = List.filled_by(lists.size, list => lists[list].get(run.accepted[list].size))
+    soonest = next.filter_map(time => time).min() else break
+    list = if rng.below(3) < disorder { rng.below(lists.size) } else { next.find(soonest) else 0 }
+    match rng.below(8) {
+      0 => run.promise(list, (next[list] else (soonest + 30)) - rng.below(3))
+      1 | 2 => run.promise_all(soonest - rng.below(2))
+      3 => if run.clocks[list] is some(clock) { run.feed(list, clock - 1 - rng.below(3)) }
+      else => if next[list] is some(time) { run.feed(list, time) }
+    }
+
+    if rng.below(takes) == 0 {
+      run.take_ready()
+      run.check_nothing_is_kept_back()
+    }
+
+    run.check_held()
+  }
+
+  rest = run.matcher.preview()
+  run.check_whole(rest)
+  expect run.matcher.finish() == rest
+}
+
+test "a live run hands out what the one call gives, as soon as it's ready" (
+  required: RequiredLists,
+  max_spread: Spread,
+  optional: OptionalLists,
+  seed: u64,
+) {
+  var rng = random.new(seed)
+  call = Call { required: model.in_order(required), max_spread, optional: model.in_order(optional) }
+  check_run(call, edit rng)
+}
+
+test "so does a run with many lists" (seed: u64) {
+  var rng = random.new(seed)
+  for call in model.calls_with_many_lists(seed) { check_run(call, edit rng) }
+}
+
+// Each list has its own rate, with repeats and gaps, and some stop early.
+fn recording(edit rng: random.Rng, lists: Size) -> List<List<Int>> {
+  List.filled_by(lists, _ => {
+    (longest_gap, end) = (4 + rng.below(14), if rng.below(4) == 0 { rng.below(50) } else { 50 })
+    var times = List<Int>(), time = rng.below(10) - 40
+    while time < end {
+      times.push(time)
+      time += rng.below(longest_gap)
+    }
+
+    times
+  })
+}
+
+test "so does a longer run, with many breaks" (seed: u64) {
+  var rng = random.new(seed)
+  required = recording(edit rng, 1 + rng.below(4))
+  optional = recording(edit rng, rng.below(3))
+  check_run(Call { required, max_spread: rng.below(8), optional }, edit rng)
+}
+
+// Feeds the readings in time order with their times converted, and returns how many are held after
+// each take.
+fn held_in_run(call: Call, unit: Int, origin: Int) -> List<Int> {
+  var readings = List<(Int, Size)>()
+  for list, times in call.required + call.optional {
+    for time in times { readings.push((origin + time * unit, list)) }
+  }
+
+  var run = Run(Call { ..call, max_spread: call.max_spread * unit }), held = List<Int>()
+  for (time, list) in readings.sorted() {
+    run.promise_all(time)
+    run.feed(list, time)
+    run.take_ready()
+    held.push(run.matcher.held())
+  }
+
+  held
+}
+
+// These calls' times run from -6 to 6.
+test "a run is the same at the ends of the Ints, and right if it spans nearly all of them" (
+  seed: u64,
+) {
+  for call in model.calls_with_many_lists(seed) {
+    for origin in [Int.min_value() + 6, Int.max_value() - 6] {
+      expect held_in_run(call, 1, origin) == held_in_run(call, 1, 0)
+    }
+
+    _ = held_in_run(call, Int.max_value() / 8, 0)
+  }
+}
 
 fn check_finish(call: Call) {
   var matcher = LiveMatcher(call.required.size, call.max_spread, call.optional.size)
