@@ -43,16 +43,21 @@ pub fn Lane.leave_window(edit self) {
   @window_start += 1
 }
 
+// Whether there's a reading up to a break that the sweep has found. It has passed all of those.
+pub fn Lane.has_reading_by(self, last_break: i128) -> Bool {
+  @window_start > 0 and @times[0] <= last_break
+}
+
 // Removes and returns the times up to a break that the sweep has found.
 pub fn Lane.cut(edit self, last_break: i128) -> List<Int> {
-  var cut = List<Int>()
-  while @window_start > 0 and @times[0] <= last_break {
-    cut.push(@times[0])
-    @window_start -= 1
-    @window_end -= 1
-    @times.pop_front()
-    @matched += 1
-  }
+  var count: Size = 0
+  while count < @window_start and @times[count] <= last_break { count += 1 }
+
+  cut = List.filled_by(count, index => @times[index])
+  @window_start -= count
+  @window_end -= count
+  @matched += count
+  for _ in 0..count { @times.pop_front() }
 
   cut
 }

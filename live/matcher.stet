@@ -91,13 +91,22 @@ pub fn LiveMatcher.finish(take self) -> Matching {
 // after the horizon must have arrived.
 fn LiveMatcher.hand_out(edit self, horizon: i128) -> Ready {
   @sweep.advance(edit @lanes, horizon)
-
-  var stretch = Stretch { lists: [], first_indexes: @lanes.map(lane => lane.matched) }
-  for edit lane in @lanes { stretch.lists.push(lane.cut(@sweep.last_break)) }
-
-  Ready { sets, leftovers } = match_stretch(stretch, @required_lists, @max_spread, edit @pending)
+  Ready { sets, leftovers } = @match_up_to(@sweep.last_break)
   @sets_formed += sets.size
   Ready { sets, leftovers: @pending.release(@sweep.last_break, @max_spread) + leftovers }
+}
+
+// Returns the sets and the optional leftovers.
+fn LiveMatcher.match_up_to(edit self, last_break: i128) -> Ready {
+  // Most takes have nothing new to match, and matching nothing would still allocate.
+  if not @lanes.any(lane => lane.has_reading_by(last_break)) {
+    return Ready { sets: [], leftovers: [] }
+  }
+
+  var stretch = Stretch { lists: [], first_indexes: @lanes.map(lane => lane.matched) }
+  for edit lane in @lanes { stretch.lists.push(lane.cut(last_break)) }
+
+  match_stretch(stretch, @required_lists, @max_spread, edit @pending)
 }
 
 fn LiveMatcher.position_of(self, list: ListId) -> Size fails FeedError {
