@@ -1,5 +1,7 @@
 // One list of a live run: its clock, and its readings that haven't been matched yet.
 
+import ../rules { is_ascending }
+
 pub type Lane {
   // The latest time that was fed or promised. No reading can be earlier than where it starts.
   pub readonly clock: Int = Int.min_value(),
@@ -10,12 +12,15 @@ pub type Lane {
   window_start: Size = 0,
   window_end: Size = 0,
 } where window_start <= window_end <= times.size
+  claim every later in 0..@times.size {
+    @times[later] <= @clock and every earlier in 0..later { @times[earlier] <= @times[later] }
+  }
 
 pub fn Lane.new() -> Lane { Lane {} }
 
 // Returns the reading's index.
 pub fn Lane.add(edit self, time: Int) -> Size {
-  require time >= @clock
+  proved require time >= @clock
 
   @clock = time
   @times.push_back(time)
@@ -50,6 +55,8 @@ pub fn Lane.has_reading_by(self, last_break: i128) -> Bool {
 
 // Removes and returns the times up to a break that the sweep has found.
 pub fn Lane.cut(edit self, last_break: i128) -> List<Int> {
+  claim is_ascending(result)
+
   var count: Size = 0
   while count < @window_start and @times[count] <= last_break { count += 1 }
 
@@ -57,7 +64,19 @@ pub fn Lane.cut(edit self, last_break: i128) -> List<Int> {
   @window_start -= count
   @window_end -= count
   @matched += count
-  for _ in 0..count { @times.pop_front() }
-
+  drop_first(edit @times, count)
   cut
+}
+
+fn drop_first(edit times: Deque<Int>, count: Size) {
+  proved require count <= times.size
+  claim times.size == old times.size - count
+  claim every index in 0..times.size { times[index] == (old times)[count + index] }
+
+  for dropped in 0..count {
+    invariant times.size == old times.size - dropped
+    invariant every index in 0..times.size { times[index] == (old times)[dropped + index] }
+
+    times.pop_front()
+  }
 }

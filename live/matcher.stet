@@ -17,6 +17,8 @@ pub unique type LiveMatcher {
   pending: Pending,
   sets_formed: Size = 0,
 }
+  claim 0 < @required_lists <= @lanes.size
+  claim @pending.holdups.size == @required_lists and @sweep.tally.lists() == @required_lists
 
 // Starts a run with this many lists of each kind.
 pub fn LiveMatcher.new(

@@ -6,7 +6,8 @@
 import ../matching/assemble { with_optional_items }
 import ../matching/leftovers { optional_leftovers }
 import ../matching/picks { spans_of }
-import ../timesets { ListId, Ready, TimeSet, choose_members }
+import ../rules { all_ascending }
+import ../timesets { Ready, TimeSet, choose_members }
 import ./pending { Pending }
 
 // Each field has the required lists, and then the optional ones.
@@ -23,6 +24,8 @@ pub fn match_stretch(
   max_spread: Int,
   edit pending: Pending,
 ) -> Ready {
+  proved require 0 < required_lists <= stretch.lists.size and all_ascending(stretch.lists)
+
   (required, optional) = (stretch.lists[..required_lists], stretch.lists[required_lists..])
   picks = choose_members(required, max_spread)
   spans = spans_of(required, picks, proof_only(max_spread))

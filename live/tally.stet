@@ -27,6 +27,8 @@ pub fn Tally.new(required_lists: Size) -> Tally {
   }
 }
 
+pub spec fn Tally.lists(self) -> Int { @counters.size }
+
 // A reading of this required list has come into the window.
 pub fn Tally.enter(edit self, list: Size) {
   for left_out, edit counter in @counters {
