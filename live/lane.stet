@@ -18,6 +18,20 @@ pub type Lane {
 
 pub fn Lane.new() -> Lane { Lane {} }
 
+pub spec fn Lane.accepted(self) -> Int { @matched + @times.size }
+
+// The lane is as it was before, apart from its window and any readings that have been cut off.
+pub spec fn Lane.continues(self, before: Lane) -> Bool {
+  @clock == before.clock
+    and @accepted() == before.accepted()
+    and @matched >= before.matched
+    and every at in 0..@times.size { @times[at] == before.times[@matched - before.matched + at] }
+}
+
+pub spec fn all_continue(lanes: [Lane], before: [Lane]) -> Bool {
+  lanes.size == before.size and every list in 0..lanes.size { lanes[list].continues(before[list]) }
+}
+
 // Returns the reading's index.
 pub fn Lane.add(edit self, time: Int) -> Size {
   proved require time >= @clock
@@ -55,7 +69,7 @@ pub fn Lane.has_reading_by(self, last_break: i128) -> Bool {
 
 // Removes and returns the times up to a break that the sweep has found.
 pub fn Lane.cut(edit self, last_break: i128) -> List<Int> {
-  claim is_ascending(result)
+  claim is_ascending(result) and @continues(old self)
 
   var count: Size = 0
   while count < @window_start and @times[count] <= last_break { count += 1 }

@@ -1,15 +1,16 @@
 // Matches readings as they arrive, with the same outcome as one call on the whole recording.
 
 import ../matching/holdups { worst_list }
+import ../rules { is_a_list }
 import ../timesets { FeedError, InputError, ListId, Matching, Ready }
-import ./lane { Lane }
+import ./lane { Lane, all_continue }
 import ./pending { Pending }
 import ./stretch { Stretch, match_stretch }
 import ./sweep { Sweep }
 
 // It's unique so that `finish` uses it up, and feeding it afterwards doesn't compile.
 pub unique type LiveMatcher {
-  max_spread: Int,
+  pub readonly max_spread: Int,
   required_lists: Size,
   // The required lists, and then the optional ones.
   lanes: List<Lane>,
@@ -26,6 +27,19 @@ pub fn LiveMatcher.new(
   max_spread: Int,
   optional_lists: Size = 0,
 ) -> LiveMatcher fails InputError {
+  claim (fails :no_required_list) == (required_lists == 0)
+  claim (fails :negative_spread) == (required_lists > 0 and max_spread < 0)
+  claim succeeds == (required_lists > 0 and max_spread >= 0)
+
+  // It has just those lists, and each will accept any time as its item 0.
+  claim if succeeds {
+    result.max_spread == max_spread and every list: ListId {
+      result.has(list) == is_a_list(list, required_lists, optional_lists)
+        and result.clock(list) == Int.min_value()
+        and result.accepted(list) == 0
+    }
+  }
+
   if required_lists == 0 { fail :no_required_list }
   if max_spread < 0 { fail :negative_spread }
   LiveMatcher {
@@ -39,6 +53,23 @@ pub fn LiveMatcher.new(
 
 // Adds a list's next reading, and returns the index that sets and leftovers will know it by.
 pub fn LiveMatcher.feed(edit self, list: ListId, time: Int) -> ignorable Size fails FeedError {
+  // Only a bad reading is refused, the refusal is true, and it changes nothing.
+  claim succeeds == (old @has(list) and time >= old @clock(list))
+  claim if fails :no_such_list(named) { named == list and not @has(list) }
+  claim if fails :too_early(named, clock) { named == list and time < clock == @clock(list) }
+  claim if fails { identical(self, old self) }
+
+  // An accepted one gets its list's next index, and moves just that list's clock.
+  claim if succeeds { result == old @accepted(list) }
+  claim every other: ListId {
+    @has(other) == (old self).has(other)
+      and if succeeds and other == list {
+        @clock(other) == time and @accepted(other) == (old self).accepted(other) + 1
+      } else {
+        @clock(other) == (old self).clock(other) and @accepted(other) == (old self).accepted(other)
+      }
+  }
+
   edit lane = @lanes[@position_of(list)]
   if time < lane.clock { fail :too_early(list, lane.clock) }
   lane.add(time)
@@ -46,16 +77,45 @@ pub fn LiveMatcher.feed(edit self, list: ListId, time: Int) -> ignorable Size fa
 
 // Promises that a list has no more readings before this time. It may still have some at that time.
 pub fn LiveMatcher.promise(edit self, list: ListId, time: Int) fails FeedError {
+  claim succeeds == old @has(list)
+  claim if fails {
+    fails :no_such_list(named) and named == list and identical(self, old self)
+  }
+
+  claim every other: ListId {
+    @has(other) == (old self).has(other)
+      and @accepted(other) == (old self).accepted(other)
+      and @clock(other)
+        == if succeeds and other == list {
+          max((old self).clock(other), time)
+        } else {
+          (old self).clock(other)
+        }
+  }
+
   @lanes[@position_of(list)].promise(time)
 }
 
 // Promises the same of every list.
 pub fn LiveMatcher.promise_all(edit self, time: Int) {
+  claim every list: ListId {
+    @has(list) == (old self).has(list)
+      and @accepted(list) == (old self).accepted(list)
+      and if @has(list) { @clock(list) == max((old self).clock(list), time) }
+  }
+
   for edit lane in @lanes { lane.promise(time) }
 }
 
 // Hands out the sets and leftovers that are ready. Each comes once, and is final.
 pub fn LiveMatcher.take_ready(edit self) -> Ready {
+  // Taking makes no difference to which readings are accepted, or to their indexes.
+  claim every list: ListId {
+    @has(list) == (old self).has(list)
+      and @clock(list) == (old self).clock(list)
+      and @accepted(list) == (old self).accepted(list)
+  }
+
   var slowest = Int.max_value()
   for lane in @lanes { slowest = min(slowest, lane.clock) }
 
@@ -92,6 +152,8 @@ pub fn LiveMatcher.finish(take self) -> Matching {
 // Hands out what the last break up to the horizon makes ready. All the readings up to one spread
 // after the horizon must have arrived.
 fn LiveMatcher.hand_out(edit self, horizon: i128) -> Ready {
+  claim all_continue(@lanes, old @lanes)
+
   @sweep.advance(edit @lanes, horizon)
   Ready { sets, leftovers } = @match_up_to(@sweep.last_break)
   @sets_formed += sets.size
@@ -100,6 +162,8 @@ fn LiveMatcher.hand_out(edit self, horizon: i128) -> Ready {
 
 // Returns the sets and the optional leftovers.
 fn LiveMatcher.match_up_to(edit self, last_break: i128) -> Ready {
+  claim all_continue(@lanes, old @lanes)
+
   // Most takes have nothing new to match, and matching nothing would still allocate.
   if not @lanes.any(lane => lane.has_reading_by(last_break)) {
     return Ready { sets: [], leftovers: [] }
@@ -116,5 +180,28 @@ fn LiveMatcher.position_of(self, list: ListId) -> Size fails FeedError {
     :required(number) if number < @required_lists => number
     :optional(number) if number < @lanes.size - @required_lists => @required_lists + number
     else => fail :no_such_list(list)
+  }
+}
+
+// The rest are the terms that the claims above are written in.
+
+pub spec fn LiveMatcher.has(self, list: ListId) -> Bool {
+  is_a_list(list, @required_lists, @lanes.size - @required_lists)
+}
+
+// The latest time that was fed or promised for the list.
+pub spec fn LiveMatcher.clock(self, list: ListId) -> Int {
+  if @has(list) { @lanes[@position(list)].clock } else { Int.min_value() }
+}
+
+// How many of the list's readings have been accepted.
+pub spec fn LiveMatcher.accepted(self, list: ListId) -> Int {
+  if @has(list) { @lanes[@position(list)].accepted() } else { 0 }
+}
+
+spec fn LiveMatcher.position(self, list: ListId) -> Int {
+  match list {
+    :required(number) => number
+    :optional(number) => @required_lists + number
   }
 }

@@ -3,7 +3,7 @@
 // The window starts at each reading in turn. Every possible set lies in the window that starts at
 // its earliest member, so a time is a break unless one of those windows joins its two sides.
 
-import ./lane { Lane }
+import ./lane { Lane, all_continue }
 import ./tally { Tally }
 
 // Earlier than any reading, and so always a break.
@@ -28,6 +28,8 @@ pub fn Sweep.new(required_lists: Size, max_spread: Int) -> Sweep {
 // Finds the last break up to the horizon, and only looks at what earlier calls haven't passed. All
 // the readings up to one spread after the horizon must have arrived.
 pub fn Sweep.advance(edit self, edit lanes: [Lane], horizon: i128) {
+  claim all_continue(lanes, old lanes)
+
   while earliest_next(lanes) is some((list, start)) and start <= horizon {
     if @joined_until < start { @last_break = i128(start) - 1 }
     @fill_window(edit lanes, i128(start) + @max_spread)
@@ -40,6 +42,8 @@ pub fn Sweep.advance(edit self, edit lanes: [Lane], horizon: i128) {
 }
 
 fn Sweep.fill_window(edit self, edit lanes: [Lane], deadline: i128) {
+  claim all_continue(lanes, old lanes)
+
   for list, edit lane in lanes {
     while lane.enter_window(deadline) is some(time) {
       @latest = max(@latest, time)
