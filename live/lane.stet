@@ -20,6 +20,11 @@ pub fn Lane.new() -> Lane { Lane {} }
 
 pub spec fn Lane.accepted(self) -> Int { @matched + @times.size }
 
+// The time of the reading with this index, if it has been accepted and not yet matched.
+pub spec fn Lane.time_of(self, index: Int) -> Int? {
+  if @matched <= index < @accepted() { @times[index - @matched] } else { none }
+}
+
 // The lane is as it was before, apart from its window and any readings that have been cut off.
 pub spec fn Lane.continues(self, before: Lane) -> Bool {
   @clock == before.clock
@@ -46,6 +51,8 @@ pub fn Lane.promise(edit self, time: Int) { @clock = max(@clock, time) }
 // The earliest reading that the sweep hasn't left behind.
 pub fn Lane.next_time(self) -> Int? { @times.get(@window_start) }
 
+pub spec fn Lane.unpassed(self) -> Int { @times.size - @window_start }
+
 pub fn Lane.in_window(self) -> Size { @window_end - @window_start }
 
 // Brings one more reading into the window and returns its time, if there's one by this deadline.
@@ -70,6 +77,8 @@ pub fn Lane.has_reading_by(self, last_break: i128) -> Bool {
 // Removes and returns the times up to a break that the sweep has found.
 pub fn Lane.cut(edit self, last_break: i128) -> List<Int> {
   claim is_ascending(result) and @continues(old self)
+  claim @matched == old @matched + result.size
+  claim every at in 0..result.size { result[at] == (old @times)[at] }
 
   var count: Size = 0
   while count < @window_start and @times[count] <= last_break { count += 1 }

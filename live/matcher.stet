@@ -1,8 +1,9 @@
 // Matches readings as they arrive, with the same outcome as one call on the whole recording.
 
+import ../live_rules { are_well_formed, covers, member, move_forward_in }
 import ../matching/holdups { worst_list }
 import ../rules { is_a_list }
-import ../timesets { FeedError, InputError, ListId, Matching, Ready }
+import ../timesets { FeedError, InputError, ListId, Matching, Ready, TimeSet }
 import ./lane { Lane, all_continue }
 import ./pending { Pending }
 import ./stretch { Stretch, match_stretch }
@@ -60,7 +61,17 @@ pub fn LiveMatcher.feed(edit self, list: ListId, time: Int) -> ignorable Size fa
   claim if fails { identical(self, old self) }
 
   // An accepted one gets its list's next index, and moves just that list's clock.
-  claim if succeeds { result == old @accepted(list) }
+  claim if succeeds {
+    result == old @accepted(list) and @time_of(list, result) == time
+  }
+
+  claim every other: ListId {
+    every index: Int {
+      (succeeds and other == list and index == result)
+        or @time_of(other, index) == (old self).time_of(other, index)
+    }
+  }
+
   claim every other: ListId {
     @has(other) == (old self).has(other)
       and if succeeds and other == list {
@@ -78,6 +89,7 @@ pub fn LiveMatcher.feed(edit self, list: ListId, time: Int) -> ignorable Size fa
 // Promises that a list has no more readings before this time. It may still have some at that time.
 pub fn LiveMatcher.promise(edit self, list: ListId, time: Int) fails FeedError {
   claim succeeds == old @has(list)
+  claim @has_same_readings(old self)
   claim if fails {
     fails :no_such_list(named) and named == list and identical(self, old self)
   }
@@ -98,6 +110,7 @@ pub fn LiveMatcher.promise(edit self, list: ListId, time: Int) fails FeedError {
 
 // Promises the same of every list.
 pub fn LiveMatcher.promise_all(edit self, time: Int) {
+  claim @has_same_readings(old self)
   claim every list: ListId {
     @has(list) == (old self).has(list)
       and @accepted(list) == (old self).accepted(list)
@@ -109,6 +122,12 @@ pub fn LiveMatcher.promise_all(edit self, time: Int) {
 
 // Hands out the sets and leftovers that are ready. Each comes once, and is final.
 pub fn LiveMatcher.take_ready(edit self) -> Ready {
+  claim terminates
+
+  // The sets are made of readings that were unmatched. Those no longer are, so none comes again.
+  claim (old self).could_form(result.sets)
+  claim are_used_up(result.sets, @lanes) and all_continue(@lanes, old @lanes)
+
   // Taking makes no difference to which readings are accepted, or to their indexes.
   claim every list: ListId {
     @has(list) == (old self).has(list)
@@ -128,6 +147,9 @@ pub fn LiveMatcher.held(self) -> Int { @lanes.sum(lane => lane.times.size) + @pe
 
 // Returns what `finish` would, and lets the run go on.
 pub fn LiveMatcher.preview(self) -> Matching {
+  claim terminates
+  claim @could_form(result.sets)
+
   LiveMatcher {
     max_spread: @max_spread,
     required_lists: @required_lists,
@@ -141,6 +163,9 @@ pub fn LiveMatcher.preview(self) -> Matching {
 // Ends the run, and returns the sets and leftovers that weren't taken, with the figures for the
 // whole run.
 pub fn LiveMatcher.finish(take self) -> Matching {
+  claim terminates
+  claim (old self).could_form(result.sets)
+
   // With no more to come, there's a break a whole spread after every reading.
   Ready { sets, leftovers } = @hand_out(i128(Int.max_value()) + @max_spread)
   (holdups, sets_lost) = (@pending.holdups, @sweep.tally.sets_lost(@sets_formed))
@@ -152,6 +177,7 @@ pub fn LiveMatcher.finish(take self) -> Matching {
 // Hands out what the last break up to the horizon makes ready. All the readings up to one spread
 // after the horizon must have arrived.
 fn LiveMatcher.hand_out(edit self, horizon: i128) -> Ready {
+  claim (old self).could_form(result.sets) and are_used_up(result.sets, @lanes)
   claim all_continue(@lanes, old @lanes)
 
   @sweep.advance(edit @lanes, horizon)
@@ -162,6 +188,7 @@ fn LiveMatcher.hand_out(edit self, horizon: i128) -> Ready {
 
 // Returns the sets and the optional leftovers.
 fn LiveMatcher.match_up_to(edit self, last_break: i128) -> Ready {
+  claim (old self).could_form(result.sets) and are_used_up(result.sets, @lanes)
   claim all_continue(@lanes, old @lanes)
 
   // Most takes have nothing new to match, and matching nothing would still allocate.
@@ -197,6 +224,37 @@ pub spec fn LiveMatcher.clock(self, list: ListId) -> Int {
 // How many of the list's readings have been accepted.
 pub spec fn LiveMatcher.accepted(self, list: ListId) -> Int {
   if @has(list) { @lanes[@position(list)].accepted() } else { 0 }
+}
+
+// The time of a reading that has been accepted and not yet matched.
+spec fn LiveMatcher.time_of(self, list: ListId, index: Int) -> Int? {
+  if @has(list) { @lanes[@position(list)].time_of(index) } else { none }
+}
+
+spec fn LiveMatcher.has_same_readings(self, before: LiveMatcher) -> Bool {
+  every list: ListId {
+    every index: Int { @time_of(list, index) == before.time_of(list, index) }
+  }
+}
+
+// The sets move forward, and each is made of unmatched readings that are within the spread.
+spec fn LiveMatcher.could_form(self, sets: [TimeSet]) -> Bool {
+  are_well_formed(sets, @required_lists, @lanes.size, @max_spread) and every list, lane in @lanes {
+    move_forward_in(sets, list) and every set in sets {
+      if member(set, list) is some(index) {
+        lane.time_of(index) is some(time) and covers(set, time)
+      }
+    }
+  }
+}
+
+// Every unmatched reading comes after all of the sets' members from its list.
+spec fn are_used_up(sets: [TimeSet], lanes: [Lane]) -> Bool {
+  every list, lane in lanes {
+    every set in sets {
+      if member(set, list) is some(index) { index < lane.matched }
+    }
+  }
 }
 
 spec fn LiveMatcher.position(self, list: ListId) -> Int {

@@ -3,11 +3,14 @@
 // That gives the sets that the whole recording would. No set or attachment can span a break. Nor is
 // one moved across a break to tighten it, since there would then be room for one more.
 
+import ../live_rules { are_drawn_from, are_well_formed, member, move_forward_in }
 import ../matching/assemble { with_optional_items }
 import ../matching/leftovers { optional_leftovers }
 import ../matching/picks { spans_of }
-import ../rules { all_ascending }
-import ../timesets { Ready, TimeSet, choose_members }
+import ../rules {
+  all_ascending, are_valid, moves_forward, optional_column, required_column, required_members,
+}
+import ../timesets { Ready, TimeSet, choose_members, required_items_move_forward }
 import ./pending { Pending }
 
 // Each field has the required lists, and then the optional ones.
@@ -25,38 +28,103 @@ pub fn match_stretch(
   edit pending: Pending,
 ) -> Ready {
   proved require 0 < required_lists <= stretch.lists.size and all_ascending(stretch.lists)
-
-  (required, optional) = (stretch.lists[..required_lists], stretch.lists[required_lists..])
-  picks = choose_members(required, max_spread)
-  spans = spans_of(required, picks, proof_only(max_spread))
-  var sets = with_optional_items(picks, spans, optional, max_spread)
-  var leftovers = optional_leftovers(optional, sets, spans, max_spread)
-
-  for list, times in required {
-    var set: Size = 0
-    for index, time in times {
-      if set < picks.size and picks[set][list] == index {
-        pending.add_used(list, time)
-        set += 1
-      } else {
-        pending.add_unused(list, stretch.first_indexes[list] + index, time)
-      }
-    }
+  proved require stretch.first_indexes.size == stretch.lists.size
+  claim are_well_formed(result.sets, required_lists, stretch.lists.size, max_spread)
+  claim every list, times in stretch.lists {
+    are_drawn_from(result.sets, list, times, stretch.first_indexes[list])
   }
 
-  for edit set in sets { renumber(edit set, stretch.first_indexes) }
-  for edit leftover in leftovers {
+  claim every list in 0..stretch.lists.size { move_forward_in(result.sets, list) }
+
+  var ready =
+    match_lists(stretch.lists[..required_lists], stretch.lists[required_lists..], max_spread)
+  pass_on(stretch.lists[..required_lists], ready.sets, stretch.first_indexes, edit pending)
+  renumber(edit ready.sets, stretch.first_indexes)
+  for edit leftover in ready.leftovers {
     if leftover.list is :optional(list) {
       leftover.index += stretch.first_indexes[required_lists + list]
     }
   }
 
+  ready
+}
+
+fn match_lists(required: [List<Int>], optional: [List<Int>], max_spread: Int) -> Ready {
+  proved require required.size > 0 and all_ascending(required) and all_ascending(optional)
+  claim are_well_formed(result.sets, required.size, required.size + optional.size, max_spread)
+  claim every list, times in required + optional { are_drawn_from(result.sets, list, times, 0) }
+  claim every list in 0..required.size + optional.size { move_forward_in(result.sets, list) }
+
+  picks = choose_members(required, max_spread)
+  spans = spans_of(required, picks, proof_only(max_spread))
+  sets = with_optional_items(picks, spans, optional, max_spread)
+  proof all_move_forward(required, optional.size, sets, max_spread)
+  leftovers = optional_leftovers(optional, sets, spans, max_spread)
   Ready { sets, leftovers }
 }
 
-fn renumber(edit set: TimeSet, first_indexes: [Size]) {
+fn pass_on(required: [List<Int>], sets: [TimeSet], first_indexes: [Size], edit pending: Pending) {
+  for list, times in required {
+    var set: Size = 0
+    for index, time in times {
+      if set < sets.size and sets[set].required[list] == index {
+        pending.add_used(list, time)
+        set += 1
+      } else {
+        pending.add_unused(list, first_indexes[list] + index, time)
+      }
+    }
+  }
+}
+
+// Makes the sets' indexes count from the start of the run.
+fn renumber(edit sets: [TimeSet], first_indexes: [Size]) {
+  claim every at in 0..sets.size { is_renumbered(sets[at], (old sets)[at], first_indexes) }
+
+  for edit set in sets { renumber_set(edit set, first_indexes) }
+}
+
+fn renumber_set(edit set: TimeSet, first_indexes: [Size]) {
+  claim is_renumbered(set, old set, first_indexes)
+
   for list, edit index in set.required { index += first_indexes[list] }
   for list, edit item in set.optional {
     if edit item is some(index) { index += first_indexes[set.required.size + list] }
+  }
+}
+
+spec fn is_renumbered(set: TimeSet, before: TimeSet, first_indexes: [Size]) -> Bool {
+  set.earliest == before.earliest
+    and set.spread == before.spread
+    and set.required.size == before.required.size
+    and set.optional.size == before.optional.size
+    and every list in 0..first_indexes.size {
+      if member(before, list) is some(index) {
+        member(set, list) is some(moved) and moved == index + first_indexes[list]
+      } else {
+        member(set, list) is none
+      }
+    }
+}
+
+proof fn all_move_forward(
+  required: [List<Int>],
+  optional_lists: Int,
+  sets: [TimeSet],
+  max_spread: Int,
+) {
+  require are_valid(required, required_members(sets), max_spread)
+  require every list in 0..optional_lists { moves_forward(optional_column(sets, list)) }
+  claim every list in 0..required.size + optional_lists { move_forward_in(sets, list) }
+
+  required_items_move_forward(required, sets, max_spread)
+  prove every list in 0..required.size { move_forward_in(sets, list) } by {
+    prove moves_forward(required_column(sets, list))
+  }
+
+  prove every list in required.size..required.size + optional_lists {
+    move_forward_in(sets, list)
+  } by {
+    prove moves_forward(optional_column(sets, list - required.size))
   }
 }

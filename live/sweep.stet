@@ -31,6 +31,8 @@ pub fn Sweep.advance(edit self, edit lanes: [Lane], horizon: i128) {
   claim all_continue(lanes, old lanes)
 
   while earliest_next(lanes) is some((list, start)) and start <= horizon {
+    decreases unpassed(lanes)
+
     if @joined_until < start { @last_break = i128(start) - 1 }
     @fill_window(edit lanes, i128(start) + @max_spread)
     if joins_its_readings(lanes, @required_lists) { @joined_until = @latest }
@@ -42,7 +44,7 @@ pub fn Sweep.advance(edit self, edit lanes: [Lane], horizon: i128) {
 }
 
 fn Sweep.fill_window(edit self, edit lanes: [Lane], deadline: i128) {
-  claim all_continue(lanes, old lanes)
+  claim all_continue(lanes, old lanes) and unpassed(lanes) == unpassed(old lanes)
 
   for list, edit lane in lanes {
     while lane.enter_window(deadline) is some(time) {
@@ -70,3 +72,5 @@ fn joins_its_readings(lanes: [Lane], required_lists: Size) -> Bool {
   lanes[..required_lists].all(lane => lane.in_window() > 0)
     and lanes.count(lane => lane.in_window() > 0) > 1
 }
+
+spec fn unpassed(lanes: [Lane]) -> Int { lanes.sum(lane => lane.unpassed()) }
