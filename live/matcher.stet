@@ -21,6 +21,7 @@ pub unique type LiveMatcher {
 }
   claim 0 < @required_lists <= @lanes.size
   claim @pending.holdups.size == @required_lists and @sweep.tally.lists() == @required_lists
+  claim every method { @max_spread == old @max_spread }
 
 // Starts a run with this many lists of each kind.
 pub fn LiveMatcher.new(

@@ -10,7 +10,7 @@ trap 'rm -rf "$project"' EXIT
 cd "$project"
 cp "$package/package.stet" .
 cat > inspection.stet <<'END'
-import local/timesets { form_sets }
+import local/timesets { LiveMatcher, TimeSet, form_sets }
 
 // A call ends without a panic, its indexes are real, and no set exceeds the allowed spread.
 pub fn paired_times(camera: List<Int>, scale: List<Int>, max_spread: Int) -> List<(Int, Int)> {
@@ -58,7 +58,36 @@ pub proof fn figure_is_regained(required: [List<Int>], list: Size, others: [List
     after.sets.size == before.sets.size + before.sets_lost[list]
   }
 }
+
+// A live run ends, and each set that it hands out has both members and is within the spread.
+pub fn live_sets(frame: Int, weighing: Int, max_spread: Int) -> List<TimeSet> {
+  claim terminates
+  claim succeeds == (max_spread >= 0)
+  claim if succeeds {
+    every set in result { set.required.size == 2 and set.spread <= max_spread }
+  }
+
+  var matcher = LiveMatcher(2, max_spread)
+  matcher.feed(:required(0), frame)
+  matcher.feed(:required(1), weighing)
+  ready = matcher.take_ready()
+  ready.sets + matcher.finish().sets
+}
 END
 
 stet add "$package" local/timesets
 stet prove inspection.stet
+
+# Nothing can be fed to a matcher that has finished.
+cat > misuse.stet <<'END'
+import local/timesets { LiveMatcher }
+
+fn main() {
+  var matcher = LiveMatcher(1, 0)
+  _ = matcher.finish()
+  matcher.feed(:required(0), 5)
+}
+END
+
+if stet check misuse.stet > refusal.txt 2>&1; then exit 1; fi
+grep use-after-move refusal.txt
