@@ -1,5 +1,5 @@
 # timesets
-Draws one item from each of several timestamped lists to form tight, non-overlapping sets, with optional members and a reason for every leftover. Use it to line up cameras, scales or other devices that record at different rates.
+Draws one item from each of several timestamped lists to form tight, non-overlapping sets, with optional members and a reason for every leftover. Use it to line up cameras, scales or other devices that record at different rates, either from a whole recording or [as the readings arrive](#matching-readings-as-they-arrive).
 
 Add it to a Stet project with `stet add PATH_TO_THIS_FOLDER local/timesets`, and then:
 
@@ -78,8 +78,86 @@ Two items are *in reach* of each other if they're within the allowed spread. A l
 | Optional | `:sets_already_served` | Each set that does has another item from this list. |
 | Optional | `:crowded_out` | Each such set with no item from this list has an optional member that's out of reach. |
 
+## Matching readings as they arrive
+A `LiveMatcher` takes one reading at a time, and hands out each set and leftover once no later reading could change it. All that it hands out, put together, is exactly what `form_sets` gives on the accepted readings, however you interleave the lists and whenever you promise or take.
+
+```stet
+import local/timesets { Leftover, ListId, LiveMatcher, TimeSet }
+
+const camera = ListId.required(0)
+const scale = ListId.required(1)
+const thermometer = ListId.optional(0)
+
+fn show(moment: Str, sets: [TimeSet], leftovers: [Leftover]) {
+  for set in sets {
+    Console.print("{moment}: frame {set.required[0]} and weighing {set.required[1]}")
+  }
+
+  for leftover in leftovers {
+    Console.print("{moment}: {leftover.list}, item {leftover.index} is left over")
+  }
+}
+
+fn main() {
+  var matcher = LiveMatcher(required_lists: 2, max_spread: 10, optional_lists: 1)
+  readings = [
+    (camera, 0),
+    (scale, 30),
+    (camera, 33),
+    (camera, 66),
+    (thermometer, 95),
+    (camera, 100),
+    (scale, 104),
+    (camera, 133),
+  ]
+
+  for (list, time) in readings {
+    matcher.feed(list, time)
+
+    // These arrive in time order, so no list can still have an earlier one.
+    matcher.promise_all(time)
+    ready = matcher.take_ready()
+    show("at {time}", ready.sets, ready.leftovers)
+  }
+
+  _ = matcher.feed(scale, 120) catch refusal { Console.print("refused: {refusal}") }
+  Console.print("{matcher.held()} held, and sets lost so far: {matcher.preview().sets_lost}")
+
+  rest = matcher.finish()
+  show("at the end", rest.sets, rest.leftovers)
+}
+```
+```text
+at 30: required list 0, item 0 is left over
+at 66: frame 1 and weighing 0
+at 95: required list 0, item 2 is left over
+at 133: frame 3 and weighing 1
+refused: required list 1 can't have a reading before 133
+1 held, and sets lost so far: [0, 3]
+at the end: required list 0, item 4 is left over
+```
+
+| Call | What it does |
+|-|-|
+| `LiveMatcher(required_lists, max_spread, optional_lists)` | Starts a run. It fails if no list is required or the spread is negative. |
+| `feed(list, time)` | Adds a reading, and returns its index. Indexes count each list's accepted readings from 0, for the whole run. |
+| `promise(list, time)`, `promise_all(time)` | Says that one list, or every list, has no more readings before that time. |
+| `take_ready()` | Hands out the `sets` and `leftovers` that are ready. Each comes once and is final. Sets come in order, and so do each list's leftovers. |
+| `held()` | Counts the readings that were accepted and haven't been handed out. |
+| `preview()` | Returns what `finish` would now, and changes nothing. It matches all that's held, so it's slow when much is. |
+| `finish()` | Returns what wasn't taken, with the `holdups`, `sets_lost` and `bottleneck` of the whole run. A program that uses the matcher afterwards doesn't compile. |
+
+A list's *clock* is the latest time fed or promised for it, and never moves back. A reading before it fails with `:too_early(list, clock)`. A reading or promise for a list that doesn't exist fails with `:no_such_list(list)`. Neither changes anything, so you can go on.
+
+### When things are ready
+A *possible set* is one reading from each required list, with any optional ones, all within the spread. A time is a *break* if no possible set has one member at or before it and another after it. Once every list's clock is more than the spread past a break, every set up to that break is ready. So is every leftover that's at least the spread before it. Optional lists' clocks count too, so keep promising for any device that's slow or has stopped.
+
+**With a wide spread there may be no break,** and the first set can depend on the very last reading. Then the matcher waits, and holds every reading until there's a break or you finish. Breaks keep coming if one required list's readings are always more than twice the spread apart.
+
+While breaks keep coming and you keep taking, memory doesn't grow with the length of the run, though a list that runs ahead is held until the others' clocks catch up. With breaks or without, the time grows in step with the number of readings. Ten hours of three cameras and a scale, with a take after each reading, takes about half a second. That's a third of the one call's time if many readings are left over, and three to four times it if none are. Each reading also takes time for each list, and the matcher keeps a count for each pair of required lists.
+
 ## What's proved
-These hold for every input. The claims are on `form_sets` and in proved.stet, and rules.stet and attachment_rules.stet define their terms.
+These hold for every input. The claims are on `form_sets`, in proved.stet and in live/matcher.stet, and the three rules files define their terms. All but the last group are about the one call.
 
 **The sets**
 - Each set has one item from each required list, and at most one from each optional list.
@@ -105,20 +183,30 @@ These hold for every input. The claims are on `form_sets` and in proved.stet, an
 - Just the bad input named above is refused, and the fault that a refusal names is really there.
 - A call always ends, and never panics, unless memory runs out.
 
+**A live run**
+- Just the starts, readings and promises named above are refused, and a refusal names the true fault, list and clock. A refused reading or promise changes nothing.
+- An accepted reading gets its list's next index. Clocks move only as described above, and taking doesn't change them.
+- Each set that's handed out has an accepted reading from each required list, and at most one from each optional list. They're all within the extent that the set reports, and that's never wider than allowed.
+- Successive sets move forward in every list, even from one take to the next, so no reading is in two sets.
+- Taking, previewing and finishing always end.
+
 ### Where the proofs stop
+- That a live run gives the one call's answer, and gives it as soon as it's ready, is only tested. So are its leftovers, its figures and the number held. It isn't proved never to panic.
 - Tightness and closeness are proved of one set or attachment at a time. Moving several at once might give a smaller total.
 - An optional list doesn't make way for a later one, so the total of all the lists' attachments may not be the greatest possible.
 - They don't say which of two equally close attachments is made, or which fault is named if an input has several.
 - They don't cover printed words, time or memory.
 
 ### In your own program
-Your first release proves the package again, which takes about a minute. Your own claims can then rely on it, including `claim never panics` and `claim terminates`. But Stet rejects a call of `form_sets` under the lines `must not panic` and `must terminate`, which don't use those proofs. `must only panic explicitly` accepts it.
+Your first release proves the package again, which takes about a minute. Your own claims can then rely on it, including `claim never panics` and `claim terminates`. But Stet rejects a call of `form_sets` under the lines `must not panic` and `must terminate`, which don't use those proofs. `must only panic explicitly` accepts it, and the live matcher too. Your claims can rely on what's proved of a live run, which doesn't include `never panics`.
 
 ## What's only tested
 - The words that each reason and refusal prints as.
 - Which of two equally close times is attached, and which of several faults is named.
-- The example above, which test/readme.sh runs and releases in a new project, the figures for the three cameras, and the demo's output.
+- The examples above, which test/readme.sh runs and releases in a new project, the figures for the three cameras, and the demo's output.
 - That another project can prove its own claims from these, which test/importer.sh tries.
-- The time taken. test/large.stet runs millions of items in awkward shapes, and fails if one takes over a minute. Memory isn't tested.
+- The time taken. test/large.stet runs millions of items in awkward shapes, and fails if one takes over a minute. The one call's memory isn't tested.
+- That a live run adds up to the one call's answer, keeps back nothing that's ready and counts what it holds. Random runs mix readings, promises, refusals and takes. After each take they're compared with the one call, and with a search of every possible set for the last break.
+- A live run's time and memory. test/large_live.stet feeds ten hours of readings in five shapes, and allows each a minute. It allows 1 MB to three that have breaks, one of them with a stopped camera, and five times the one call's time to three cameras and a scale.
 
 In case a claim is worded wrongly, the answers are also compared with brute-force searches and plain counts. Those use short lists, up to six required and three optional, with times on both sides of 0. Other tests shift and stretch such inputs to the ends of the Ints, and expect the same matches.

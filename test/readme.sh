@@ -6,22 +6,30 @@ package=$PWD
 project=$(mktemp -d)
 trap 'rm -rf "$project"' EXIT
 
-# Prints README.md's block of code in this language.
+# Prints one of README.md's blocks of code, given its language and its number among those.
 block() {
-  sed -n "/^\`\`\`$1\$/,/^\`\`\`\$/p" "$package/README.md" | sed '1d;$d'
+  awk -v opening="\`\`\`$1" -v wanted="$2" '
+    $0 == "```" { inside = 0 }
+    inside { print }
+    $0 == opening { inside = (++seen == wanted) }
+  ' "$package/README.md"
 }
 
 cd "$project"
 cp "$package/package.stet" .
-block stet > main.stet
-block text > expected.txt
-test -s expected.txt
-
 stet add "$package" local/timesets
-stet run main.stet > printed.txt
-diff expected.txt printed.txt
 
-# Unlike a run, a release proves what the package's code relies on, in the user's project.
-stet release main.stet
-out/main > printed.txt
-diff expected.txt printed.txt
+# The first example makes one call, and the second is a live run.
+for example in 1 2; do
+  block stet $example > main.stet
+  block text $example > expected.txt
+  test -s expected.txt
+
+  stet run main.stet > printed.txt
+  diff expected.txt printed.txt
+
+  # Unlike a run, a release proves what the package's code relies on, in the user's project.
+  stet release main.stet
+  out/main > printed.txt
+  diff expected.txt printed.txt
+done
