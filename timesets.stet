@@ -319,11 +319,7 @@ fn first_out_of_order(times: [Int]) -> Size? {
   none
 }
 
-internal proof fn required_items_move_forward(
-  required: [List<Int>],
-  sets: [TimeSet],
-  max_spread: Int,
-) {
+proof fn required_items_move_forward(required: [List<Int>], sets: [TimeSet], max_spread: Int) {
   require are_valid(required, required_members(sets), max_spread)
   claim every list in 0..required.size { moves_forward(required_column(sets, list)) }
 }

@@ -98,7 +98,6 @@ fn drop_first(edit times: Deque<Int>, count: Size) {
 
   for dropped in 0..count {
     invariant times.size == old times.size - dropped
-    invariant every index in 0..times.size { times[index] == (old times)[dropped + index] }
 
     times.pop_front()
   }

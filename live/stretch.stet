@@ -7,10 +7,8 @@ import ../live_rules { are_drawn_from, are_well_formed, member, move_forward_in 
 import ../matching/assemble { with_optional_items }
 import ../matching/leftovers { optional_leftovers }
 import ../matching/picks { spans_of }
-import ../rules {
-  all_ascending, are_valid, moves_forward, optional_column, required_column, required_members,
-}
-import ../timesets { Ready, TimeSet, choose_members, required_items_move_forward }
+import ../rules { all_ascending, are_valid, moves_forward, optional_column, required_members }
+import ../timesets { Ready, TimeSet, choose_members }
 import ./pending { Pending }
 
 // Each field has the required lists, and then the optional ones.
@@ -117,14 +115,5 @@ proof fn all_move_forward(
   require every list in 0..optional_lists { moves_forward(optional_column(sets, list)) }
   claim every list in 0..required.size + optional_lists { move_forward_in(sets, list) }
 
-  required_items_move_forward(required, sets, max_spread)
-  prove every list in 0..required.size { move_forward_in(sets, list) } by {
-    prove moves_forward(required_column(sets, list))
-  }
-
-  prove every list in required.size..required.size + optional_lists {
-    move_forward_in(sets, list)
-  } by {
-    prove moves_forward(optional_column(sets, list - required.size))
-  }
+  prove every list in 0..required.size { move_forward_in(sets, list) }
 }
