@@ -154,7 +154,7 @@ A *possible set* is one reading from each required list, with any optional ones,
 
 **With a wide spread there may be no break,** and the first set can depend on the very last reading. Then the matcher waits, and holds every reading until there's a break or you finish. Breaks keep coming if one required list's readings are always more than twice the spread apart.
 
-While breaks keep coming and you keep taking, memory doesn't grow with the length of the run, though a list that runs ahead is held until the others' clocks catch up. With breaks or without, the time grows in step with the number of readings. Ten hours of three cameras and a scale, with a take after each reading, takes about half a second. That's a third of the one call's time if many readings are left over, and three to four times it if none are. Each reading also takes time for each list, and the matcher keeps a count for each pair of required lists.
+While breaks keep coming and you keep taking, memory doesn't grow with the length of the run, though a list that runs ahead is held until the others' clocks catch up. With breaks or without, the time grows in step with the number of readings. Ten hours of three cameras and a scale, with a take after each reading, takes about half a second. That's a third of the one call's time if many readings are left over, and about three times it if none are. With no break it takes up to 3 seconds, and at most about four times the one call. Each reading also takes time for each list, and the matcher keeps a count for each pair of required lists.
 
 ## What's proved
 These hold for every input. The claims are on `form_sets`, in proved.stet and in live/matcher.stet, and the three rules files define their terms. All but the last group are about the one call.
