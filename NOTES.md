@@ -1,9 +1,12 @@
 # Notes
 
 ## Open questions about the spec
-None.
+- What should happen when a corrected time doesn't fit in an Int? For now the one call is refused, or in a live run that reading is, since a set's earliest time couldn't be reported. It can't happen without a delay.
+- Does rule 16 cover a program that matches every case of `InputError` or `FeedError`, with no `else`? For now it doesn't. The refusals for delays are new cases of those types, so the compiler asks such a program for an arm for each. Avoiding that would take a second one call and a second kind of live matcher.
 
 ## Rules that must always hold
+Spreads, reach and breaks go by corrected times. So do the clocks and leftovers in rule 11.
+
 1. Every set has one item from each required list, and at most one from each optional list.
 2. No set exceeds the allowed spread, counting its optional members.
 3. No item is used twice, and successive sets move forward in every list.
@@ -18,12 +21,16 @@ None.
 12. A refused reading or promise changes nothing, and nor does looking.
 13. While breaks keep coming and I keep taking, a live run's memory doesn't grow with its length.
 14. A program that imports the package can be released.
+15. If a device stamps everything later by some amount, and I add that amount to its delay, I get the same sets, reasons and figures.
+16. A program that gives no delays works unchanged, with the same answers and speed.
+17. Every time that I pass in is as stamped, and so are a leftover's time and the clock in a refusal.
 
 ## Other rules
 - The caller says which lists are optional by passing them apart from the required ones, so a set's required members never have to be unwrapped.
 - Times are Ints in any one unit. They may be negative or repeat, and items with the same time are separate items.
 - A set whose spread equals the allowed spread is allowed.
 - A call with no required list, a negative spread and an unsorted list are refused, and the first of those faults is named. The required lists are checked before the optional ones. An empty list is accepted.
+- A delay for a list that doesn't exist is refused, even a delay of 0, but only if none of those faults applies. Of several, the first in the caller's map is named. A corrected time that doesn't fit is the last fault to be looked for, and the first such item is named.
 - A set is as tight as the sets beside it allow. The least total spread isn't sought, so no set is loosened or given up to tighten others.
 - Of equally tight choices for a set, the latest is taken.
 - Optional lists have no say in which required items are matched, in the sets lost or in the bottleneck.
@@ -33,9 +40,11 @@ None.
 - A required list's sets lost are the greatest number of sets that the other required lists could form at the same spread, less the number formed now. The figure is never negative, and is 0 if only one list is required.
 - The bottleneck is the required list with the most sets lost. Among those that tie, even at 0, it's the one with the most holdups, and then the first. It's none when no required item is left over.
 - A slow list costs sets, so it may be named when a faster one has stopped. The package doesn't guess which is at fault.
-- A live matcher checks its start as the one call does, so having no required list is named before a negative spread.
+- A live matcher checks its start as the one call does, so having no required list is named before a negative spread, and that before a delay for a list that doesn't exist.
 - A reading at exactly its list's clock is accepted. A promise that's earlier than the clock is accepted too, and does nothing.
-- A list that hasn't been heard from accepts any time, and nothing is ready until it has a reading or a promise. That goes for optional lists too.
+- A promise for every list gives each the same stamped time, whatever its delay. A promise is accepted even if its corrected time wouldn't fit in an Int.
+- A reading that's before its list's clock is refused as too early, even if its corrected time wouldn't fit either.
+- A list that hasn't been heard from has the least Int as its clock. So no reading is too early for it, and whatever it could still change isn't ready until it has a reading or a promise. That goes for optional lists too.
 - An optional list's leftover is ready along with the sets up to the same break, since no later reading could change it. Nothing else is ready sooner than rule 11 asks.
 - Each take lists its leftovers as the one call does, list by list with the required lists first.
 - A reading is held until it's taken, even if it's ready. Asking what finishing would give leaves out the sets and leftovers that were taken, but its figures are for the whole run.
