@@ -2,6 +2,9 @@
 //
 // A list is just its items' times, in order, and the answer refers to items by their indexes. A
 // time is any Int, in a unit of your choice that all the lists and the allowed spread share.
+//
+// A list can have a delay, which is how late its device stamps each item. An item's corrected time
+// is its stamped time less that delay, and matching goes by corrected times.
 
 pub module
 
@@ -10,6 +13,7 @@ import ./attachment_rules {
 }
 import ./live/matcher
 import ./matching/assemble { with_optional_items }
+import ./matching/delays { check_delays, corrected, restamp }
 import ./matching/earliest { earliest_sets }
 import ./matching/holdups { count_holdups, find_bottleneck }
 import ./matching/leftovers { optional_leftovers, required_leftovers, spare_times }
@@ -30,7 +34,7 @@ pub data TimeSet {
   required: List<Size>,
   // The same for each optional list, or none if this set has no item from it.
   optional: List<Size?>,
-  // The time of the earliest member, whether it's required or optional.
+  // The corrected time of the earliest member, whether it's required or optional.
   earliest: Int,
   // How much later than that the latest member is.
   spread: Int,
@@ -52,6 +56,7 @@ pub data Matching {
   bottleneck: Size?,
 }
 
+// Its time is as stamped.
 pub data Leftover { list: ListId, index: Size, time: Int, reason: Reason }
 
 // Why an item is in no set. The first three are for required items and the rest for optional ones,
@@ -101,6 +106,10 @@ pub type InputError =
   | negative_spread
   // The item at this index is earlier than the one before it.
   | unsorted(list: ListId, index: Size)
+  // A delay was given for this list, which doesn't exist.
+  | no_list_for_delay(list: ListId)
+  // This item's corrected time doesn't fit in an Int.
+  | out_of_range(list: ListId, index: Size)
 
 InputError is Shown {
   fn text(self) -> Text {
@@ -108,6 +117,8 @@ InputError is Shown {
       :no_required_list => "at least one list has to be required"
       :negative_spread => "the allowed spread can't be negative"
       :unsorted(list, index) => "item {index} of {list} is earlier than the one before it"
+      :no_list_for_delay(list) => "there's a delay for {list}, but no such list"
+      :out_of_range(list, index) => "item {index} of {list}, less its delay, doesn't fit in an Int"
     }
   }
 }
@@ -139,8 +150,14 @@ FeedError is Shown {
 //
 // Items of the optional lists are then attached where they fit within that spread. The lists take
 // turns in the order given, so put the one that matters most first.
-pub fn form_sets(required: [List<Int>], max_spread: Int, optional: [List<Int>] = []) -> Matching
-    fails InputError {
+//
+// `delays` says how late a list's device stamps its items, and is negative if it's early.
+pub fn form_sets(
+  required: [List<Int>],
+  max_spread: Int,
+  optional: [List<Int>] = [],
+  delays: Map<ListId, Int> = Map(),
+) -> Matching fails InputError {
   // Whatever the input, the call ends with an answer or a refusal.
   claim terminates
   claim never panics
@@ -263,6 +280,23 @@ pub fn form_sets(required: [List<Int>], max_spread: Int, optional: [List<Int>] =
   }
 
   check_input(required, max_spread, optional)
+  check_delays(delays, required.size, optional.size)
+
+  // Correcting the lists copies them, which a caller with no delays shouldn't pay for.
+  if delays.is_empty() { return match_times(required, max_spread, optional) }
+  var matching = match_times(
+    corrected(required, list => :required(list), delays),
+    max_spread,
+    corrected(optional, list => :optional(list), delays),
+  )
+
+  restamp(edit matching.leftovers, delays)
+  matching
+}
+
+// Its lists have corrected times, and so do the leftovers that it returns.
+fn match_times(required: [List<Int>], max_spread: Int, optional: [List<Int>]) -> Matching {
+  proved require is_acceptable(required, max_spread, optional)
 
   picks = choose_members(required, max_spread)
   spans = spans_of(required, picks, proof_only(max_spread))
