@@ -135,12 +135,15 @@ pub type FeedError =
   | no_such_list(list: ListId)
   // The reading is earlier than its list's clock, which is the latest time fed or promised for it.
   | too_early(list: ListId, clock: Int)
+  // The reading's corrected time doesn't fit in an Int.
+  | out_of_range(list: ListId)
 
 FeedError is Shown {
   fn text(self) -> Text {
     match self {
       :no_such_list(list) => "there's no {list}"
       :too_early(list, clock) => "{list} can't have a reading before {clock}"
+      :out_of_range(list) => "the reading for {list}, less its delay, doesn't fit in an Int"
     }
   }
 }

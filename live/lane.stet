@@ -3,8 +3,11 @@
 import ../rules { is_ascending }
 
 pub type Lane {
-  // The latest time that was fed or promised. No reading can be earlier than where it starts.
+  pub readonly delay: Int,
+  // The latest stamped time that was fed or promised. No reading can be earlier than where it
+  // starts.
   pub readonly clock: Int = Int.min_value(),
+  // These are corrected, so nothing that matches them has to know about delays.
   pub readonly times: Deque<Int> = Deque(),
   // How many came before those, and so the index of the first.
   pub readonly matched: Size = 0,
@@ -13,14 +16,15 @@ pub type Lane {
   window_end: Size = 0,
 } where window_start <= window_end <= times.size
   claim every later in 0..@times.size {
-    @times[later] <= @clock and every earlier in 0..later { @times[earlier] <= @times[later] }
+    @times[later] <= @clock - @delay
+      and every earlier in 0..later { @times[earlier] <= @times[later] }
   }
 
-pub fn Lane.new() -> Lane { Lane {} }
+pub fn Lane.new(delay: Int = 0) -> Lane { Lane { delay } }
 
 pub spec fn Lane.accepted(self) -> Int { @matched + @times.size }
 
-// The time of the reading with this index, if it has been accepted and not yet matched.
+// The corrected time of the reading with this index, if it has been accepted and not yet matched.
 pub spec fn Lane.time_of(self, index: Int) -> Int? {
   if @matched <= index < @accepted() { @times[index - @matched] } else { none }
 }
@@ -28,6 +32,7 @@ pub spec fn Lane.time_of(self, index: Int) -> Int? {
 // The lane is as it was before, apart from its window and any readings that have been cut off.
 pub spec fn Lane.continues(self, before: Lane) -> Bool {
   @clock == before.clock
+    and @delay == before.delay
     and @accepted() == before.accepted()
     and @matched >= before.matched
     and every at in 0..@times.size { @times[at] == before.times[@matched - before.matched + at] }
@@ -37,16 +42,21 @@ pub spec fn all_continue(lanes: [Lane], before: [Lane]) -> Bool {
   lanes.size == before.size and every list in 0..lanes.size { lanes[list].continues(before[list]) }
 }
 
-// Returns the reading's index.
-pub fn Lane.add(edit self, time: Int) -> Size {
+// Takes a stamped time, and returns the reading's index. If its corrected time doesn't fit in an
+// Int, this returns none and changes nothing.
+pub fn Lane.add(edit self, time: Int) -> Size? {
   proved require time >= @clock
 
+  corrected = try time.checked_sub(@delay)
   @clock = time
-  @times.push_back(time)
+  @times.push_back(corrected)
   @matched + @times.size - 1
 }
 
 pub fn Lane.promise(edit self, time: Int) { @clock = max(@clock, time) }
+
+// No reading that's still to come has an earlier corrected time.
+pub fn Lane.corrected_clock(self) -> i128 { i128(@clock) - @delay }
 
 // The earliest reading that the sweep hasn't left behind.
 pub fn Lane.next_time(self) -> Int? { @times.get(@window_start) }

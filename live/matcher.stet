@@ -1,6 +1,7 @@
 // Matches readings as they arrive, with the same outcome as one call on the whole recording.
 
 import ../live_rules { are_well_formed, covers, member, move_forward_in }
+import ../matching/delays { check_delays }
 import ../matching/holdups { worst_list }
 import ../rules { is_a_list }
 import ../timesets { FeedError, InputError, ListId, Matching, Ready, TimeSet }
@@ -23,11 +24,13 @@ pub unique type LiveMatcher {
   claim @pending.holdups.size == @required_lists and @sweep.tally.lists() == @required_lists
   claim every method { @max_spread == old @max_spread }
 
-// Starts a run with this many lists of each kind.
+// Starts a run with this many lists of each kind. `delays` says how late a list's device stamps its
+// readings, and is negative if it's early. Every time that's fed or promised is as stamped.
 pub fn LiveMatcher.new(
   required_lists: Size,
   max_spread: Int,
   optional_lists: Size = 0,
+  delays: Map<ListId, Int> = Map(),
 ) -> LiveMatcher fails InputError {
   claim (fails :no_required_list) == (required_lists == 0)
   claim (fails :negative_spread) == (required_lists > 0 and max_spread < 0)
@@ -44,10 +47,12 @@ pub fn LiveMatcher.new(
 
   if required_lists == 0 { fail :no_required_list }
   if max_spread < 0 { fail :negative_spread }
+  check_delays(delays, required_lists, optional_lists)
   LiveMatcher {
     max_spread,
     required_lists,
-    lanes: List.filled(required_lists + optional_lists, Lane()),
+    lanes: List.filled_by(required_lists, list => Lane(delays.get(:required(list)) else 0))
+      + List.filled_by(optional_lists, list => Lane(delays.get(:optional(list)) else 0)),
     sweep: Sweep(required_lists, max_spread),
     pending: Pending(required_lists),
   }
@@ -84,7 +89,7 @@ pub fn LiveMatcher.feed(edit self, list: ListId, time: Int) -> ignorable Size fa
 
   edit lane = @lanes[@position_of(list)]
   if time < lane.clock { fail :too_early(list, lane.clock) }
-  lane.add(time)
+  lane.add(time) else fail :out_of_range(list)
 }
 
 // Promises that a list has no more readings before this time. It may still have some at that time.
@@ -136,11 +141,11 @@ pub fn LiveMatcher.take_ready(edit self) -> Ready {
       and @accepted(list) == (old self).accepted(list)
   }
 
-  var slowest = Int.max_value()
-  for lane in @lanes { slowest = min(slowest, lane.clock) }
+  var slowest = i128.max_value()
+  for lane in @lanes { slowest = min(slowest, lane.corrected_clock()) }
 
   // A list can still have a reading at its clock, so that has to be more than the spread away.
-  @hand_out(i128(slowest) - @max_spread - 1)
+  @hand_out(slowest - @max_spread - 1)
 }
 
 // How many readings have been accepted and not yet handed out.
@@ -184,7 +189,15 @@ fn LiveMatcher.hand_out(edit self, horizon: i128) -> Ready {
   @sweep.advance(edit @lanes, horizon)
   Ready { sets, leftovers } = @match_up_to(@sweep.last_break)
   @sets_formed += sets.size
-  Ready { sets, leftovers: @pending.release(@sweep.last_break, @max_spread) + leftovers }
+  var unused = @pending.release(@sweep.last_break, @max_spread) + leftovers
+  for edit leftover in unused { leftover.time += @delay_of(leftover.list) }
+
+  Ready { sets, leftovers: unused }
+}
+
+fn LiveMatcher.delay_of(self, list: ListId) -> Int {
+  position = @position_of(list) catch _ { panic("every leftover is from one of the lists") }
+  @lanes[position].delay
 }
 
 // Returns the sets and the optional leftovers.

@@ -63,6 +63,8 @@ test "a promise for every list moves just the clocks that are behind it" {
 test "a refusal says what's wrong" {
   expect "{FeedError.no_such_list(t)}" == "there's no optional list 0"
   expect "{FeedError.too_early(b, 20)}" == "required list 1 can't have a reading before 20"
+  expect "{FeedError.out_of_range(b)}"
+    == "the reading for required list 1, less its delay, doesn't fit in an Int"
 }
 
 test "with a wide spread, the last reading can change the first set" {
@@ -191,4 +193,73 @@ test "the sets lost count those that would cross a break" {
   }
 
   expect matcher.finish().sets_lost == [0, 0, 3]
+}
+
+test "a run with a delay is fed stamped times, and a refusal gives the stamped clock" {
+  var matcher = LiveMatcher(2, 10, delays: Map.of_pairs([(b, 80)]))
+  feed_all(edit matcher, [(a, 0), (b, 80), (a, 200), (b, 283)])
+  expect matcher.feed(b, 250) fails :too_early(:required(1), 283)
+  feed_all(edit matcher, [(a, 400), (b, 478)])
+
+  matching = matcher.finish()
+  expect matching.sets == [
+    TimeSet { required: [0, 0], optional: [], earliest: 0, spread: 0 },
+    TimeSet { required: [1, 1], optional: [], earliest: 200, spread: 3 },
+    TimeSet { required: [2, 2], optional: [], earliest: 398, spread: 2 },
+  ]
+
+  expect matching.leftovers.is_empty()
+}
+
+test "a run can't start with a delay for a list that doesn't exist" {
+  (for_b, for_t) = (Map.of_pairs([(b, 80)]), Map.of_pairs([(t, 80)]))
+  expect LiveMatcher(1, 5, delays: for_b) fails :no_list_for_delay(:required(1))
+  expect LiveMatcher(1, 5, delays: for_t) fails :no_list_for_delay(:optional(0))
+  expect LiveMatcher(1, 5, 1, for_b) fails :no_list_for_delay(:required(1))
+  expect LiveMatcher(1, -1, delays: for_b) fails :negative_spread
+  expect LiveMatcher(1, -1, delays: for_t) fails :negative_spread
+  expect LiveMatcher(0, 5, delays: for_b) fails :no_required_list
+}
+
+test "a promise is as stamped, so a late device's reading is waited for" {
+  var matcher = LiveMatcher(2, 10, delays: Map.of_pairs([(b, 80)]))
+  matcher.feed(a, 0)
+  matcher.promise_all(85)
+  expect matcher.take_ready() == nothing
+  expect matcher.feed(b, 84) fails :too_early(:required(1), 85)
+
+  matcher.feed(b, 85)
+  matcher.promise(b, 95)
+  expect matcher.take_ready() == nothing
+
+  matcher.promise(b, 96)
+  expect members(matcher.take_ready().sets) == [[0, 0]]
+}
+
+test "a reading whose corrected time doesn't fit in an Int is refused, and the run goes on" {
+  (lowest, highest) = (Int.min_value(), Int.max_value())
+  var matcher = LiveMatcher(1, 0, 1, Map.of_pairs([(a, -1), (t, 1)]))
+  expect matcher.feed(a, highest) fails :out_of_range(:required(0))
+  expect matcher.feed(t, lowest) fails :out_of_range(:optional(0))
+  expect matcher.feed(a, highest - 1) == 0
+  expect matcher.feed(t, lowest + 1) == 0
+  expect matcher.feed(t, lowest) fails :too_early(:optional(0), _)
+
+  matching = matcher.finish()
+  expect matching.sets[0].earliest == highest and matching.leftovers[0].time == lowest + 1
+}
+
+test "a promise counts even if its corrected time doesn't fit in an Int" {
+  (lowest, highest) = (Int.min_value(), Int.max_value())
+  var early = LiveMatcher(1, 5, delays: Map.of_pairs([(a, -10)]))
+  early.feed(a, highest - 10)
+  early.promise_all(highest)
+  expect members(early.take_ready().sets) == [[0]]
+  expect early.finish().sets.is_empty()
+
+  var late = LiveMatcher(1, highest, delays: Map.of_pairs([(a, highest)]))
+  late.promise_all(lowest)
+  expect late.take_ready() == nothing
+  late.feed(a, -1)
+  expect late.finish().sets[0].earliest == lowest
 }

@@ -9,27 +9,46 @@ type Run {
   matcher: LiveMatcher,
   max_spread: Int,
   required_lists: Size,
-  // These two have the required lists, and then the optional ones.
+  // These three have the required lists, and then the optional ones. The times are as stamped.
+  delays: List<Int>,
   accepted: List<List<Int>>,
   clocks: List<Int?>,
   sets: List<TimeSet> = [],
   leftovers: List<Leftover> = [],
 }
 
-fn Run.new(call: Call) -> Run {
+fn Run.new(call: Call, delays: [Int]) -> Run {
   lists = call.required.size + call.optional.size
   Run {
-    matcher: LiveMatcher(call.required.size, call.max_spread, call.optional.size),
+    matcher: LiveMatcher(
+      call.required.size,
+      call.max_spread,
+      call.optional.size,
+      by_id(delays, call.required.size),
+    ),
     max_spread: call.max_spread,
     required_lists: call.required.size,
+    delays,
     accepted: List.filled(lists, []),
     clocks: List.filled(lists, none),
   }
 }
 
-fn Run.id(self, list: Size) -> ListId {
-  if list < @required_lists { :required(list) } else { :optional(list - @required_lists) }
+fn id_at(list: Size, required_lists: Size) -> ListId {
+  if list < required_lists { :required(list) } else { :optional(list - required_lists) }
 }
+
+// Leaves out the lists that have no delay.
+fn by_id(delays: [Int], required_lists: Size) -> Map<ListId, Int> {
+  var named = Map<ListId, Int>()
+  for list, delay in delays {
+    if delay != 0 { named[id_at(list, required_lists)] = delay }
+  }
+
+  named
+}
+
+fn Run.id(self, list: Size) -> ListId { id_at(list, @required_lists) }
 
 fn Run.note_time(edit self, list: Size, time: Int) {
   @clocks[list] = max(@clocks[list] else time, time)
@@ -80,7 +99,7 @@ fn Run.check_whole(self, rest: Matching) {
     ..rest,
     sets: @sets + rest.sets,
     leftovers: by_list(@leftovers + rest.leftovers),
-  } == form_sets(call.required, call.max_spread, call.optional)
+  } == form_sets(call.required, call.max_spread, call.optional, by_id(@delays, @required_lists))
 }
 
 fn Run.check_held(self) {
@@ -98,17 +117,32 @@ fn Run.take_ready(edit self) {
 
 fn Run.check_nothing_is_kept_back(self) {
   if @clocks.has(none) { return }
-  slowest = @clocks.filter_map(clock => clock).min() else panic("there's a required list")
-  last_break = model.last_break(@call(), slowest - @max_spread - 1)
+  clocks = @clocks.filter_map(clock => clock)
+  slowest = List.filled_by(clocks.size, list => clocks[list] - @delays[list]).min()
+    else panic("there's a required list")
+  corrected = model.shifted(@call(), @delays.map(delay => -delay))
+  last_break = model.last_break(corrected, slowest - @max_spread - 1)
   rest = @matcher.preview()
   expect rest.sets.all(set => set.earliest > last_break)
-  expect rest.leftovers.all(leftover => leftover.time > last_break - @max_spread)
+  delays = by_id(@delays, @required_lists)
+  for leftover in rest.leftovers {
+    expect leftover.time - (delays.get(leftover.list) else 0) > last_break - @max_spread
+  }
+}
+
+fn no_delays(call: Call) -> List<Int> { List.filled(call.required.size + call.optional.size, 0) }
+
+// Runs the call as it is, and then from devices that stamp the same readings late or early.
+fn check_run(call: Call, edit rng: random.Rng) {
+  check_stamped_run(call, no_delays(call), edit rng)
+  delays = model.random_delays(call, edit rng)
+  check_stamped_run(model.shifted(call, delays), delays, edit rng)
 }
 
 // Feeds the call's readings in a random order of lists, among promises, takes and late readings.
-fn check_run(call: Call, edit rng: random.Rng) {
+fn check_stamped_run(call: Call, delays: [Int], edit rng: random.Rng) {
   lists = call.required + call.optional
-  var run = Run(call)
+  var run = Run(call, delays)
 
   // In some runs the lists keep pace, and in others one gets far ahead.
   (disorder, takes) = (rng.below(4), 1 + rng.below(3))
@@ -181,7 +215,8 @@ fn held_in_run(call: Call, unit: Int, origin: Int) -> List<Int> {
     for time in times { readings.push((origin + time * unit, list)) }
   }
 
-  var run = Run(Call { ..call, max_spread: call.max_spread * unit }), held = List<Int>()
+  var run = Run(Call { ..call, max_spread: call.max_spread * unit }, no_delays(call))
+  var held = List<Int>()
   for (time, list) in readings.sorted() {
     run.promise_all(time)
     run.feed(list, time)

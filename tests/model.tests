@@ -156,3 +156,22 @@ pub fn last_break(call: Call, limit: Int) -> Int {
 
   time
 }
+
+// A delay for each of the call's lists, with the required ones first. Some are 0, some are within
+// the spread, and some are longer than the recording.
+pub fn random_delays(call: Call, edit rng: random.Rng) -> List<Int> {
+  List.filled_by(call.required.size + call.optional.size, _ => {
+    longest = [0, 4, 200][rng.below(3)]
+    rng.below(2 * longest + 1) - longest
+  })
+}
+
+// The call with each list's times later by its own amount. The required lists' amounts come first.
+pub fn shifted(call: Call, amounts: [Int]) -> Call {
+  var lists = call.required + call.optional
+  for list, edit times in lists {
+    for edit time in times { time += amounts[list] }
+  }
+
+  Call { ..call, required: lists[..call.required.size], optional: lists[call.required.size..] }
+}
