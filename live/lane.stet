@@ -55,9 +55,6 @@ pub fn Lane.add(edit self, time: Int) -> Size? {
 
 pub fn Lane.promise(edit self, time: Int) { @clock = max(@clock, time) }
 
-// No reading that's still to come has an earlier corrected time.
-pub fn Lane.corrected_clock(self) -> i128 { i128(@clock) - @delay }
-
 // The earliest reading that the sweep hasn't left behind.
 pub fn Lane.next_time(self) -> Int? { @times.get(@window_start) }
 

@@ -1,7 +1,7 @@
 // Matches readings as they arrive, with the same outcome as one call on the whole recording.
 
 import ../live_rules { are_well_formed, covers, member, move_forward_in }
-import ../matching/delays { check_delays }
+import ../matching/delays { check_delays, restamp }
 import ../matching/holdups { worst_list }
 import ../rules { is_a_list }
 import ../timesets { FeedError, InputError, ListId, Matching, Ready, TimeSet }
@@ -14,6 +14,7 @@ import ./sweep { Sweep }
 pub unique type LiveMatcher {
   pub readonly max_spread: Int,
   required_lists: Size,
+  delays: Map<ListId, Int>,
   // The required lists, and then the optional ones.
   lanes: List<Lane>,
   sweep: Sweep,
@@ -51,6 +52,7 @@ pub fn LiveMatcher.new(
   LiveMatcher {
     max_spread,
     required_lists,
+    delays,
     lanes: List.filled_by(required_lists, list => Lane(delays.get(:required(list)) else 0))
       + List.filled_by(optional_lists, list => Lane(delays.get(:optional(list)) else 0)),
     sweep: Sweep(required_lists, max_spread),
@@ -141,11 +143,24 @@ pub fn LiveMatcher.take_ready(edit self) -> Ready {
       and @accepted(list) == (old self).accepted(list)
   }
 
-  var slowest = i128.max_value()
-  for lane in @lanes { slowest = min(slowest, lane.corrected_clock()) }
-
   // A list can still have a reading at its clock, so that has to be more than the spread away.
-  @hand_out(slowest - @max_spread - 1)
+  @hand_out(@slowest_clock() - @max_spread - 1)
+}
+
+// No reading that's still to come has an earlier corrected time.
+fn LiveMatcher.slowest_clock(self) -> i128 {
+  // Every take does this, and Ints are quicker to compare.
+  if @delays.is_empty() {
+    var slowest = Int.max_value()
+    for lane in @lanes { slowest = min(slowest, lane.clock) }
+
+    return slowest
+  }
+
+  var slowest = i128.max_value()
+  for lane in @lanes { slowest = min(slowest, i128(lane.clock) - lane.delay) }
+
+  slowest
 }
 
 // How many readings have been accepted and not yet handed out.
@@ -159,6 +174,7 @@ pub fn LiveMatcher.preview(self) -> Matching {
   LiveMatcher {
     max_spread: @max_spread,
     required_lists: @required_lists,
+    delays: @delays,
     lanes: @lanes,
     sweep: @sweep,
     pending: @pending,
@@ -190,14 +206,8 @@ fn LiveMatcher.hand_out(edit self, horizon: i128) -> Ready {
   Ready { sets, leftovers } = @match_up_to(@sweep.last_break)
   @sets_formed += sets.size
   var unused = @pending.release(@sweep.last_break, @max_spread) + leftovers
-  for edit leftover in unused { leftover.time += @delay_of(leftover.list) }
-
+  if not @delays.is_empty() { restamp(edit unused, @delays) }
   Ready { sets, leftovers: unused }
-}
-
-fn LiveMatcher.delay_of(self, list: ListId) -> Int {
-  position = @position_of(list) catch _ { panic("every leftover is from one of the lists") }
-  @lanes[position].delay
 }
 
 // Returns the sets and the optional leftovers.
