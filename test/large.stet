@@ -1,6 +1,6 @@
 // Matches millions of items, in the shapes that would make a careless search take quadratic time.
 import random
-import timesets
+import timesets { ListId }
 
 const million = 1_000_000
 
@@ -31,9 +31,10 @@ fn run(
   optional: [List<Int>],
   sets: Int,
   lost: [Int],
+  delays: Map<ListId, Int> = Map(),
 ) {
   start = Clock.monotonic()
-  matching = timesets.form_sets(required, max_spread, optional)
+  matching = timesets.form_sets(required, max_spread, optional, delays)
   elapsed = Clock.monotonic() - start
 
   items = required.sum(times => times.size) + optional.sum(times => times.size)
@@ -51,6 +52,18 @@ fn main() {
   scale = jittered(360_000, 100_000)
   thermometer = jittered(36_000, million)
   run("cameras and a scale", cameras + [scale], 45_000, [thermometer], 360_000, [0, 0, 0, 540_000])
+
+  (late_scale, early_thermometer) =
+    (scale.map(time => time + 80_000), thermometer.map(time => time - million))
+  run(
+    "the same with delays",
+    cameras + [late_scale],
+    45_000,
+    [early_thermometer],
+    360_000,
+    [0, 0, 0, 540_000],
+    Map.of_pairs([(ListId.required(3), 80_000), (ListId.optional(0), -million)]),
+  )
 
   no_limit = Int.max_value()
   (fast, late) = (steady(million, 1), steady(100_000, 1, first: million))

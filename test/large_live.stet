@@ -1,6 +1,6 @@
 // Feeds a live matcher millions of readings, and takes after each, with limits on time and memory.
 import tasks
-import timesets { LiveMatcher, Matching }
+import timesets { ListId, LiveMatcher, Matching }
 
 const ten_hours = 36_000_000
 
@@ -14,7 +14,7 @@ const time_limit = 60s
 data Mistake { what: Text }
 
 // It's due to read every `period` milliseconds. From `stops` on, it only promises at those times.
-data Device { period: Int, first: Int = 0, stops: Int = ten_hours }
+data Device { period: Int, first: Int = 0, stops: Int = ten_hours, delay: Int = 0 }
 
 data Figures {
   sets: Int,
@@ -34,10 +34,20 @@ fn figures_of(rest: Matching, sets_taken: Int, leftovers_taken: Int) -> Figures 
   }
 }
 
+fn delays_of(devices: [Device]) -> Map<ListId, Int> {
+  var delays = Map<ListId, Int>()
+  for list, device in devices {
+    if device.delay != 0 { delays[:required(list)] = device.delay }
+  }
+
+  delays
+}
+
 // Feeds ten hours of readings in time order, and calls `check` after each take with the time that
 // every list has reached, the number of sets so far and the number of readings held.
 fn run_live(devices: [Device], max_spread: Int, check: fn(Int, Int, Int) fails Mistake) -> Figures {
-  var matcher = LiveMatcher(devices.size, max_spread), sets = 0, leftovers = 0
+  var matcher = LiveMatcher(devices.size, max_spread, delays: delays_of(devices))
+  var sets = 0, leftovers = 0
   var due = devices.map(device => device.first), reached = List.filled(devices.size, -1)
   while due.find_min_by(time => time) is some(list) and due[list] < ten_hours {
     if due[list] < devices[list].stops {
@@ -73,7 +83,7 @@ fn compare(
 ) -> F64 {
   lists = devices.map(recording)
   start = Clock.monotonic()
-  expected = figures_of(timesets.form_sets(lists, max_spread), 0, 0)
+  expected = figures_of(timesets.form_sets(lists, max_spread, delays: delays_of(devices)), 0, 0)
   call_time = Clock.monotonic() - start
   figures =
     tasks.isolated(limits: tasks.Limits { memory }, () => run_live(devices, max_spread, check))
@@ -107,6 +117,10 @@ fn main() {
   if ratio > 5.0 {
     fail Mistake { what: "a live run took {ratio} times as long as the one call" }
   }
+
+  // The scale's last weighing would be stamped after the ten hours.
+  late = line[..3] + [Device { period: 100, first: 180, delay: 180 }]
+  _ = compare("a late scale", late, 20, 359_999, little_memory, no_check)
 
   // The other three could form sets that leave no gap, so the sets lost cross every break.
   stopped = [Device { period: 33, stops: 30_000 }] + line[1..]
