@@ -11,9 +11,15 @@ pub module
 import ./attachment_rules {
   are_best_attached, has_optional_reason, leaves_no_room, required_spans, whole_spans,
 }
+import ./delay_rules {
+  are_all_ints, are_for_real_lists, corrected_leftovers, corrected_optional, corrected_required,
+  corrected_times, delay_of, is_an_int, is_out_of_range,
+}
 import ./live/matcher
 import ./matching/assemble { with_optional_items }
-import ./matching/delays { check_delays, corrected, restamp }
+import ./matching/delays {
+  check_delays, correct_optional, correct_required, restamp, restamping_keeps_account,
+}
 import ./matching/earliest { earliest_sets }
 import ./matching/holdups { count_holdups, find_bottleneck }
 import ./matching/leftovers { optional_leftovers, required_leftovers, spare_times }
@@ -161,37 +167,64 @@ pub fn form_sets(
   optional: [List<Int>] = [],
   delays: Map<ListId, Int> = Map(),
 ) -> Matching fails InputError {
+  spec required_times = corrected_required(required, delays)
+  spec optional_times = corrected_optional(optional, delays)
+
   // Whatever the input, the call ends with an answer or a refusal.
   claim terminates
   claim never panics
 
   // Only bad input is refused.
-  claim succeeds == is_acceptable(required, max_spread, optional)
+  claim succeeds
+    == (is_acceptable(required, max_spread, optional)
+      and are_for_real_lists(delays, required.size, optional.size)
+      and are_all_ints(required_times)
+      and are_all_ints(optional_times))
 
   // What a refusal says is true.
   claim if fails :no_required_list { required.size == 0 }
   claim if fails :negative_spread { max_spread < 0 }
   claim if fails :unsorted(:required(list), index) { steps_back_at(required, list, index) }
   claim if fails :unsorted(:optional(list), index) { steps_back_at(optional, list, index) }
+  claim if fails :no_list_for_delay(list) {
+    delays.has(list) and not is_a_list(list, required.size, optional.size)
+  }
+
+  claim if fails :out_of_range(:required(list), index) {
+    is_out_of_range(required_times, list, index)
+  }
+
+  claim if fails :out_of_range(:optional(list), index) {
+    is_out_of_range(optional_times, list, index)
+  }
+
+  // The delays are only blamed if nothing else is wrong.
+  claim if fails :no_list_for_delay(_) | :out_of_range(_, _) {
+    is_acceptable(required, max_spread, optional)
+  }
 
   // Each set has an item from each required list, and those are within the spread and move forward.
   claim if succeeds {
-    are_valid(required, required_members(result.sets), max_spread)
+    are_valid(required_times, required_members(result.sets), max_spread)
   }
 
   // Nothing that keeps those rules has more sets.
-  claim if succeeds { is_most_possible(required, result.sets.size, max_spread) }
+  claim if succeeds {
+    is_most_possible(required_times, result.sets.size, max_spread)
+  }
 
   // No set's required members could be tighter, unless a set beside it moved.
-  claim if succeeds { are_tight(required, required_members(result.sets)) }
+  claim if succeeds { are_tight(required_times, required_members(result.sets)) }
 
   // Of equally tight choices, each set is the latest.
-  claim if succeeds { are_latest_of_ties(required, required_members(result.sets)) }
+  claim if succeeds {
+    are_latest_of_ties(required_times, required_members(result.sets))
+  }
 
   // Each set reports its true extent, with its optional members, and that's within the spread.
   claim if succeeds {
     every set in result.sets {
-      is_measured(required, optional, set) and set.spread <= max_spread
+      is_measured(required_times, optional_times, set) and set.spread <= max_spread
     }
   }
 
@@ -207,10 +240,15 @@ pub fn form_sets(
   // Each optional list is attached to as many sets as the lists before it leave room for, and
   // none of its items could be closer to a set's middle, unless one beside it moved.
   claim if succeeds {
-    are_best_attached(required_spans(required, result.sets), optional, result.sets, max_spread)
+    are_best_attached(
+      required_spans(required_times, result.sets),
+      optional_times,
+      result.sets,
+      max_spread,
+    )
   }
 
-  // Every item is either in a set or a leftover, and never both.
+  // Every item is either in a set or a leftover, and never both. A leftover's time is as stamped.
   claim if succeeds {
     every list, times in required {
       accounts_for(result.leftovers, :required(list), times, required_column(result.sets, list))
@@ -232,18 +270,18 @@ pub fn form_sets(
 
   // Each leftover's reason is true, and is the first that applies.
   claim if succeeds {
-    every leftover in result.leftovers {
+    every leftover in corrected_leftovers(result.leftovers, delays) {
       if leftover.list is :required(_) {
         is_required_reason(
-          required,
-          spare_lists(required, result.sets),
+          required_times,
+          spare_lists(required_times, result.sets),
           leftover.time,
           max_spread,
           leftover.reason,
         )
       } else {
         has_optional_reason(
-          required_spans(required, result.sets),
+          required_spans(required_times, result.sets),
           result.sets,
           max_spread,
           leftover,
@@ -253,11 +291,13 @@ pub fn form_sets(
   }
 
   // The unused items couldn't form another set, so any that are in reach are too far apart.
-  claim if succeeds { has_no_set(spare_lists(required, result.sets), max_spread) }
+  claim if succeeds {
+    has_no_set(spare_lists(required_times, result.sets), max_spread)
+  }
 
   // No unused optional item fits a set that lacks one, so any that's in reach is crowded out.
   claim if succeeds {
-    every list, times in optional {
+    every list, times in optional_times {
       leaves_no_room(
         whole_spans(result.sets),
         times,
@@ -269,12 +309,17 @@ pub fn form_sets(
 
   // The holdups are counted exactly.
   claim if succeeds {
-    are_holdups(result.holdups, result.leftovers, spare_lists(required, result.sets), max_spread)
+    are_holdups(
+      result.holdups,
+      corrected_leftovers(result.leftovers, delays),
+      spare_lists(required_times, result.sets),
+      max_spread,
+    )
   }
 
   // Each list's sets lost are exactly how many more sets the other required lists could form.
   claim if succeeds {
-    are_sets_lost(result.sets_lost, required, result.sets.size, max_spread)
+    are_sets_lost(result.sets_lost, required_times, result.sets.size, max_spread)
   }
 
   // If a required item is left over, the bottleneck is the list that has the most sets lost.
@@ -287,13 +332,55 @@ pub fn form_sets(
 
   // Correcting the lists copies them, which a caller with no delays shouldn't pay for.
   if delays.is_empty() { return match_times(required, max_spread, optional) }
-  var matching = match_times(
-    corrected(required, list => :required(list), delays),
-    max_spread,
-    corrected(optional, list => :optional(list), delays),
-  )
+  var matching =
+    match_times(correct_required(required, delays), max_spread, correct_optional(optional, delays))
+  spec before = matching.leftovers
+  prove every list in 0..required.size {
+    required_times[list] == corrected_times(required[list], delay_of(delays, :required(list)))
+  }
+
+  prove every list in 0..optional.size {
+    optional_times[list] == corrected_times(optional[list], delay_of(delays, :optional(list)))
+  }
+
+  prove every leftover in before { is_an_int(leftover.time + delay_of(delays, leftover.list)) } by {
+    match leftover.list {
+      :required(list) => {
+        prove required[list].get(leftover.index) == leftover.time + delay_of(delays, leftover.list)
+      }
+      :optional(list) => {
+        prove optional[list].get(leftover.index) == leftover.time + delay_of(delays, leftover.list)
+      }
+    }
+  }
 
   restamp(edit matching.leftovers, delays)
+  prove every list, times in required {
+    accounts_for(matching.leftovers, :required(list), times, required_column(matching.sets, list))
+  } by {
+    restamping_keeps_account(
+      matching.leftovers,
+      before,
+      delays,
+      :required(list),
+      times,
+      required_column(matching.sets, list),
+    )
+  }
+
+  prove every list, times in optional {
+    accounts_for(matching.leftovers, :optional(list), times, optional_column(matching.sets, list))
+  } by {
+    restamping_keeps_account(
+      matching.leftovers,
+      before,
+      delays,
+      :optional(list),
+      times,
+      optional_column(matching.sets, list),
+    )
+  }
+
   matching
 }
 
@@ -334,6 +421,7 @@ fn check_input(required: [List<Int>], max_spread: Int, optional: [List<Int>]) fa
   claim if fails :negative_spread { max_spread < 0 }
   claim if fails :unsorted(:required(list), index) { steps_back_at(required, list, index) }
   claim if fails :unsorted(:optional(list), index) { steps_back_at(optional, list, index) }
+  claim never (fails :no_list_for_delay(_) | :out_of_range(_, _))
 
   if required.is_empty() { fail :no_required_list }
   if max_spread < 0 { fail :negative_spread }

@@ -1,5 +1,6 @@
 // Matches readings as they arrive, with the same outcome as one call on the whole recording.
 
+import ../delay_rules { are_for_real_lists, delay_of, is_an_int }
 import ../live_rules { are_well_formed, covers, member, move_forward_in }
 import ../matching/delays { check_delays, restamp }
 import ../matching/holdups { worst_list }
@@ -23,7 +24,12 @@ pub unique type LiveMatcher {
 }
   claim 0 < @required_lists <= @lanes.size
   claim @pending.holdups.size == @required_lists and @sweep.tally.lists() == @required_lists
-  claim every method { @max_spread == old @max_spread }
+  claim every list: ListId {
+    if @has(list) { @lanes[@position(list)].delay == @delay(list) }
+  }
+  claim every method {
+    @max_spread == old @max_spread and identical(@delays, old @delays)
+  }
 
 // Starts a run with this many lists of each kind. `delays` says how late a list's device stamps its
 // readings, and is negative if it's early. Every time that's fed or promised is as stamped.
@@ -35,12 +41,19 @@ pub fn LiveMatcher.new(
 ) -> LiveMatcher fails InputError {
   claim (fails :no_required_list) == (required_lists == 0)
   claim (fails :negative_spread) == (required_lists > 0 and max_spread < 0)
-  claim succeeds == (required_lists > 0 and max_spread >= 0)
+  claim succeeds
+    == (required_lists > 0
+      and max_spread >= 0
+      and are_for_real_lists(delays, required_lists, optional_lists))
+  claim if fails :no_list_for_delay(list) {
+    delays.has(list) and not is_a_list(list, required_lists, optional_lists)
+  }
 
-  // It has just those lists, and each will accept any time as its item 0.
+  // It has just those lists and delays, and no time is too early to be a list's item 0.
   claim if succeeds {
     result.max_spread == max_spread and every list: ListId {
       result.has(list) == is_a_list(list, required_lists, optional_lists)
+        and result.delay(list) == delay_of(delays, list)
         and result.clock(list) == Int.min_value()
         and result.accepted(list) == 0
     }
@@ -63,14 +76,15 @@ pub fn LiveMatcher.new(
 // Adds a list's next reading, and returns the index that sets and leftovers will know it by.
 pub fn LiveMatcher.feed(edit self, list: ListId, time: Int) -> ignorable Size fails FeedError {
   // Only a bad reading is refused, the refusal is true, and it changes nothing.
-  claim succeeds == (old @has(list) and time >= old @clock(list))
+  claim succeeds == (old @has(list) and time >= old @clock(list) and is_an_int(time - @delay(list)))
   claim if fails :no_such_list(named) { named == list and not @has(list) }
   claim if fails :too_early(named, clock) { named == list and time < clock == @clock(list) }
+  claim if fails :out_of_range(named) { named == list and not is_an_int(time - @delay(list)) }
   claim if fails { identical(self, old self) }
 
   // An accepted one gets its list's next index, and moves just that list's clock.
   claim if succeeds {
-    result == old @accepted(list) and @time_of(list, result) == time
+    result == old @accepted(list) and @time_of(list, result) == time - @delay(list)
   }
 
   claim every other: ListId {
@@ -240,7 +254,9 @@ pub spec fn LiveMatcher.has(self, list: ListId) -> Bool {
   is_a_list(list, @required_lists, @lanes.size - @required_lists)
 }
 
-// The latest time that was fed or promised for the list.
+pub spec fn LiveMatcher.delay(self, list: ListId) -> Int { delay_of(@delays, list) }
+
+// The latest stamped time that was fed or promised for the list.
 pub spec fn LiveMatcher.clock(self, list: ListId) -> Int {
   if @has(list) { @lanes[@position(list)].clock } else { Int.min_value() }
 }
@@ -250,7 +266,7 @@ pub spec fn LiveMatcher.accepted(self, list: ListId) -> Int {
   if @has(list) { @lanes[@position(list)].accepted() } else { 0 }
 }
 
-// The time of a reading that has been accepted and not yet matched.
+// The corrected time of a reading that has been accepted and not yet matched.
 spec fn LiveMatcher.time_of(self, list: ListId, index: Int) -> Int? {
   if @has(list) { @lanes[@position(list)].time_of(index) } else { none }
 }

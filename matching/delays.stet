@@ -1,10 +1,22 @@
 // Turns stamped times into the corrected ones that matching goes by, and back again.
 
+import ../delay_rules {
+  are_all_ints, are_for_real_lists, corrected_leftovers, corrected_optional, corrected_required,
+  corrected_times, delay_of, is_an_int, is_out_of_range,
+}
+import ../rules { accounts_for, all_ascending, is_a_list }
 import ../timesets { InputError, Leftover, ListId }
 
 // Refuses a delay for a list that doesn't exist.
 pub fn check_delays(delays: Map<ListId, Int>, required_lists: Size, optional_lists: Size)
     fails InputError {
+  claim succeeds == are_for_real_lists(delays, required_lists, optional_lists)
+  claim if fails {
+    fails :no_list_for_delay(list)
+      and delays.has(list)
+      and not is_a_list(list, required_lists, optional_lists)
+  }
+
   for list, _ in delays {
     exists = match list {
       :required(number) => number < required_lists
@@ -15,17 +27,52 @@ pub fn check_delays(delays: Map<ListId, Int>, required_lists: Size, optional_lis
   }
 }
 
-// `id_of` gives the id of the list at each position.
-pub fn corrected(
-  lists: [List<Int>],
-  id_of: fn(Size) -> ListId,
-  delays: Map<ListId, Int>,
-) -> List<List<Int>> fails InputError {
-  List.filled_by(lists.size, list => corrected_list(lists[list], id_of(list), delays))
+pub fn correct_required(lists: [List<Int>], delays: Map<ListId, Int>) -> List<List<Int>>
+    fails InputError {
+  spec corrected = corrected_required(lists, delays)
+  claim succeeds == are_all_ints(corrected)
+  claim if succeeds { result == corrected }
+  claim if succeeds and all_ascending(lists) { all_ascending(result) }
+  claim if fails {
+    fails :out_of_range(:required(list), index) and is_out_of_range(corrected, list, index)
+  }
+
+  prove every list in 0..lists.size {
+    corrected[list] == corrected_times(lists[list], delay_of(delays, :required(list)))
+  }
+
+  List.filled_by(lists.size, list => correct_list(lists[list], :required(list), delays))
 }
 
-fn corrected_list(times: [Int], list: ListId, delays: Map<ListId, Int>) -> List<Int>
+pub fn correct_optional(lists: [List<Int>], delays: Map<ListId, Int>) -> List<List<Int>>
     fails InputError {
+  spec corrected = corrected_optional(lists, delays)
+  claim succeeds == are_all_ints(corrected)
+  claim if succeeds { result == corrected }
+  claim if succeeds and all_ascending(lists) { all_ascending(result) }
+  claim if fails {
+    fails :out_of_range(:optional(list), index) and is_out_of_range(corrected, list, index)
+  }
+
+  prove every list in 0..lists.size {
+    corrected[list] == corrected_times(lists[list], delay_of(delays, :optional(list)))
+  }
+
+  List.filled_by(lists.size, list => correct_list(lists[list], :optional(list), delays))
+}
+
+fn correct_list(times: [Int], list: ListId, delays: Map<ListId, Int>) -> List<Int>
+    fails InputError {
+  claim succeeds
+    == every index in 0..times.size { is_an_int(times[index] - delay_of(delays, list)) }
+  claim if succeeds { result == corrected_times(times, delay_of(delays, list)) }
+  claim if fails {
+    fails :out_of_range(named, index)
+      and named == list
+      and index < times.size
+      and not is_an_int(times[index] - delay_of(delays, list))
+  }
+
   delay = delays.get(list) else 0
   List.filled_by(times.size, index => {
     times[index].checked_sub(delay) else fail InputError.out_of_range(list, index)
@@ -34,5 +81,34 @@ fn corrected_list(times: [Int], list: ListId, delays: Map<ListId, Int>) -> List<
 
 // Changes the leftovers' corrected times back to the stamped ones.
 pub fn restamp(edit leftovers: [Leftover], delays: Map<ListId, Int>) {
+  claim are_restamped(leftovers, old leftovers, delays)
+  claim corrected_leftovers(leftovers, delays) == old leftovers
+
   for edit leftover in leftovers { leftover.time += delays.get(leftover.list) else 0 }
+}
+
+spec fn is_restamped(leftover: Leftover, before: Leftover, delays: Map<ListId, Int>) -> Bool {
+  leftover.list == before.list
+    and leftover.index == before.index
+    and leftover.reason == before.reason
+    and leftover.time == before.time + delay_of(delays, before.list)
+}
+
+spec fn are_restamped(leftovers: [Leftover], before: [Leftover], delays: Map<ListId, Int>) -> Bool {
+  leftovers.size == before.size
+    and every at in 0..before.size { is_restamped(leftovers[at], before[at], delays) }
+}
+
+// A list's leftovers had their corrected times, so they now have their stamped ones.
+pub proof fn restamping_keeps_account(
+  leftovers: [Leftover],
+  before: [Leftover],
+  delays: Map<ListId, Int>,
+  list: ListId,
+  times: [Int],
+  used: [Size?],
+) {
+  require are_restamped(leftovers, before, delays)
+  require accounts_for(before, list, corrected_times(times, delay_of(delays, list)), used)
+  claim accounts_for(leftovers, list, times, used)
 }
