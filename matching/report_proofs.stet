@@ -1,12 +1,34 @@
 // Lemmas about a finished report, for the laws in proved.stet. This file is only here for its
 // proofs.
 
+import ../delay_rules {
+  are_all_ints, corrected_leftovers, corrected_required, corrected_times, delay_of,
+}
 import ../rules {
   accounts_for, are_holdups, are_listed_in_order, are_sets_lost, count_held_up, required_column,
   required_members, spare_lists,
 }
-import ../timesets { Leftover, Matching }
+import ../timesets { Leftover, ListId, Matching }
 import ./sets_lost { shortest_list_limits }
+
+pub spec fn corrected_report(matching: Matching, delays: Map<ListId, Int>) -> Matching {
+  Matching { ..matching, leftovers: copy corrected_leftovers(matching.leftovers, delays) }
+}
+
+// So the lemmas below, which know nothing of delays, apply to the corrected report.
+pub proof fn correcting_keeps_account(
+  required: [List<Int>],
+  delays: Map<ListId, Int>,
+  matching: Matching,
+) {
+  require required.size <= Size.max_items(), are_all_ints(corrected_required(required, delays))
+  require accounts_for_required(required, matching), are_listed_in_order(matching.leftovers)
+  claim accounts_for_required(
+    corrected_required(required, delays),
+    corrected_report(matching, delays),
+  )
+  claim are_listed_in_order(corrected_leftovers(matching.leftovers, delays))
+}
 
 // With no required item left over, no list has more items than there are sets.
 pub proof fn nothing_is_lost(
