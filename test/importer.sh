@@ -10,7 +10,7 @@ trap 'rm -rf "$project"' EXIT
 cd "$project"
 cp "$package/package.stet" .
 cat > inspection.stet <<'END'
-import local/timesets { LiveMatcher, TimeSet, form_sets }
+import local/timesets { ListId, LiveMatcher, TimeSet, form_sets }
 
 // A call ends without a panic, its indexes are real, and no set exceeds the allowed spread.
 pub fn paired_times(camera: List<Int>, scale: List<Int>, max_spread: Int) -> List<(Int, Int)> {
@@ -22,6 +22,23 @@ pub fn paired_times(camera: List<Int>, scale: List<Int>, max_spread: Int) -> Lis
 
   var pairs = List<(Int, Int)>()
   for set in form_sets([camera, scale], max_spread).sets {
+    pairs.push((camera[set.required[0]], scale[set.required[1]]))
+  }
+
+  pairs
+}
+
+// With a delay, it's the corrected times that are within the spread.
+pub fn paired_with_delay(camera: List<Int>, scale: List<Int>, delay: Int) -> List<(Int, Int)> {
+  claim terminates
+  claim never panics
+  claim if succeeds {
+    every pair in result { (pair.0 - (pair.1 - delay)).abs() <= 10 }
+  }
+
+  var delays = Map<ListId, Int>(), pairs = List<(Int, Int)>()
+  delays[:required(1)] = delay
+  for set in form_sets([camera, scale], 10, delays: delays).sets {
     pairs.push((camera[set.required[0]], scale[set.required[1]]))
   }
 
