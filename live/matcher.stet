@@ -41,6 +41,7 @@ pub fn LiveMatcher.new(
 ) -> LiveMatcher fails InputError {
   claim (fails :no_required_list) == (required_lists == 0)
   claim (fails :negative_spread) == (required_lists > 0 and max_spread < 0)
+  claim never fails :unsorted(_, _) | :out_of_range(_, _)
   claim succeeds
     == (required_lists > 0
       and max_spread >= 0
