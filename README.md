@@ -1,5 +1,5 @@
 # timesets
-Draws one item from each of several timestamped lists to form tight, non-overlapping sets, with optional members and a reason for every leftover. Use it to line up cameras, scales or other devices that record at different rates, either from a whole recording or [as the readings arrive](#matching-readings-as-they-arrive).
+Draws one item from each of several timestamped lists to form tight, non-overlapping sets, with optional members and a reason for every leftover. Use it to line up cameras, scales or other devices that record at different rates, either from a whole recording or [as the readings arrive](#matching-readings-as-they-arrive). It can [allow for a device that stamps late](#allowing-for-a-devices-delay).
 
 Add it to a Stet project with `stet add PATH_TO_THIS_FOLDER local/timesets`, and then:
 
@@ -50,7 +50,7 @@ The time taken grows about in step with the number of items, however wide the sp
 | Field | What it holds |
 |-|-|
 | `sets` | For each set, its `required` and `optional` indexes, its `earliest` time and its `spread`, from its earliest member to its latest. |
-| `leftovers` | For each unused item, its `list`, `index`, `time` and `reason`. |
+| `leftovers` | For each unused item, its `list`, `index`, stamped `time` and `reason`. |
 | `holdups` | For each required list, how many unused required items it held up, by having no unused item of its own in reach. |
 | `sets_lost` | For each required list, how many more sets there would be if it alone were optional. It's 0 if no other list is required. |
 | `bottleneck` | The required list with the most sets lost. A tie, even at 0, goes to the one with the most holdups, and then to the first. It's none if no required item is left over. |
@@ -139,7 +139,7 @@ at the end: required list 0, item 4 is left over
 
 | Call | What it does |
 |-|-|
-| `LiveMatcher(required_lists, max_spread, optional_lists)` | Starts a run. It fails if no list is required or the spread is negative. |
+| `LiveMatcher(required_lists, max_spread, optional_lists, delays)` | Starts a run. It fails if no list is required, the spread is negative or a [delay](#allowing-for-a-devices-delay) is for a list that doesn't exist. |
 | `feed(list, time)` | Adds a reading, and returns its index. Indexes count each list's accepted readings from 0, for the whole run. |
 | `promise(list, time)`, `promise_all(time)` | Says that one list, or every list, has no more readings before that time. |
 | `take_ready()` | Hands out the `sets` and `leftovers` that are ready. Each comes once and is final. Sets come in order, and so do each list's leftovers. |
@@ -156,8 +156,46 @@ A *possible set* is one reading from each required list, with any optional ones,
 
 While breaks keep coming and you keep taking, memory doesn't grow with the length of the run, though a list that runs ahead is held until the others' clocks catch up. With breaks or without, the time grows in step with the number of readings. Ten hours of three cameras and a scale, with a take after each reading, takes about half a second. That's a third of the one call's time if many readings are left over, and about three times it if none are. With no break it takes up to 3 seconds, and at most about four times the one call. Each reading also takes time for each list, and the matcher keeps a count for each pair of required lists.
 
+## Allowing for a device's delay
+If a device stamps its readings late, give its list a *delay*, in the unit of the times. It's negative for a device that stamps early, and 0 for a list that's given none. Here a scale stamps each weighing 80 ms after the camera sees the part.
+
+```stet
+import local/timesets { ListId, form_sets }
+
+fn main() {
+  camera: List<Int> = [0, 33, 66, 100, 133]
+  scale: List<Int> = [110, 184, 300]
+  delays = Map.of_pairs([(ListId.required(1), 80)])
+
+  matching = form_sets([camera, scale], 10, delays: delays)
+  for set in matching.sets {
+    Console.print("frame {set.required[0]} and weighing {set.required[1]}, from {set.earliest}")
+  }
+
+  for leftover in matching.leftovers {
+    if leftover.list == :required(1) { Console.print("unused weighing, stamped {leftover.time}") }
+  }
+}
+```
+```text
+frame 1 and weighing 0, from 30
+frame 3 and weighing 1, from 100
+unused weighing, stamped 300
+```
+Any list can have one, required or optional. A live run takes the same map, as in `LiveMatcher(2, 10, delays: delays)`, and keeps it for the whole run.
+
+A reading's *corrected* time is its stamped time less its list's delay. Indexes don't change.
+
+| Corrected | As stamped |
+|-|-|
+| All that matching goes by: what's within the spread or in reach, what's tightest or closest, the reasons and the figures | Every time that you pass in, including a promise's. `promise_all` gives each list the same stamped time |
+| A set's `earliest` and `spread` | A leftover's `time` |
+| Breaks, and the clocks and leftovers that are compared with them. So a live run waits longer for a late device | The clock in a refusal |
+
+A delay for a list that doesn't exist fails with `:no_list_for_delay(list)`, unless the input has one of the faults above too. A corrected time has to fit in an Int. If one doesn't, `form_sets` fails with `:out_of_range(list, index)`, and `feed` fails with `:out_of_range(list)` and changes nothing. A program that gives no delays never gets these, but a `match` on every case of `InputError` or `FeedError` needs arms for them.
+
 ## What's proved
-These hold for every input. The claims are on `form_sets`, in proved.stet and in live/matcher.stet, and the three rules files define their terms. All but the last group are about the one call.
+These hold for every input, with any delays, and go by corrected times unless they say otherwise. The claims are on `form_sets`, in proved.stet and in live/matcher.stet, and the four rules files define their terms. All but the last group are about the one call.
 
 **The sets**
 - Each set has one item from each required list, and at most one from each optional list.
@@ -172,29 +210,32 @@ These hold for every input. The claims are on `form_sets`, in proved.stet and in
 - No attached item could be swapped for one that's closer to its set's middle, or moved to a set whose middle is closer, unless another attachment from its list moved. The middle is that of the members that the set had before that list's turn.
 
 **The report**
-- Every item is in a set or among the leftovers, and never both. The leftovers are real items with their true times, listed once each, list by list and in order.
+- Every item is in a set or among the leftovers, and never both. The leftovers are real items with their stamped times, listed once each, list by list and in order.
 - Each leftover's reason is true as the table above gives it, is the first that applies, and names the first list that it could.
 - The unused required items couldn't form another set, and no unused optional item fits a set that lacks one from its list.
 - The holdups, the sets lost and the bottleneck are as described above, and no list's sets lost are negative.
-- If you make a list optional and call again, you gain exactly the sets that its figure said, so long as another list is still required.
+- If you make a list optional and call again, you gain exactly the sets that its figure said, so long as another list is still required and the others keep their delays.
 - No list costs more sets than the one that's named. If none is named, none costs any.
 
+**Delays**
+- If devices stamp everything later, and you add those amounts to their delays, the two calls' answers have the same sets, unused items, reasons and figures.
+
 **Refusals**
-- Just the bad input named above is refused, and the fault that a refusal names is really there.
+- Just the bad input named above is refused, and the fault that a refusal names is really there. A delay is only blamed if nothing else is wrong.
 - A call always ends, and never panics, unless memory runs out.
 
 **A live run**
-- Just the starts, readings and promises named above are refused, and a refusal names the true fault, list and clock. A refused reading or promise changes nothing.
+- Just the starts, readings and promises named above are refused, and a refusal names the true fault, list and stamped clock. A refused reading or promise changes nothing.
 - An accepted reading gets its list's next index. Clocks move only as described above, and taking doesn't change them.
-- Each set that's handed out has an accepted reading from each required list, and at most one from each optional list. They're all within the extent that the set reports, and that's never wider than allowed.
+- Each set that's handed out has an accepted reading from each required list, and at most one from each optional list. Their corrected times are all within the extent that the set reports, and that's never wider than allowed.
 - Successive sets move forward in every list, even from one take to the next, so no reading is in two sets.
 - Taking, previewing and finishing always end.
 
 ### Where the proofs stop
-- That a live run gives the one call's answer, and gives it as soon as it's ready, is only tested. So are its leftovers, its figures and the number held. It isn't proved never to panic.
+- That a live run gives the one call's answer, and gives it as soon as it's ready, is only tested. So are its leftovers with their stamped times, its figures and the number held. It isn't proved never to panic.
 - Tightness and closeness are proved of one set or attachment at a time. Moving several at once might give a smaller total.
 - An optional list doesn't make way for a later one, so the total of all the lists' attachments may not be the greatest possible.
-- They don't say which of two equally close attachments is made, or which fault is named if an input has several.
+- They don't say which of two equally close attachments is made, or which fault is named if an input has several, except that a delay's comes last.
 - They don't cover printed words, time or memory.
 
 ### In your own program
@@ -206,7 +247,7 @@ Your first release proves the package again, which takes about a minute. Your ow
 - The examples above, which test/readme.sh runs and releases in a new project, the figures for the three cameras, and the demo's output.
 - That another project can prove its own claims from these, which test/importer.sh tries.
 - The time taken. test/large.stet runs millions of items in awkward shapes, and fails if one takes over a minute. The one call's memory isn't tested.
-- That a live run adds up to the one call's answer, keeps back nothing that's ready and counts what it holds. Random runs mix readings, promises, refusals and takes. After each take they're compared with the one call, and with a search of every possible set for the last break.
-- A live run's time and memory. test/large_live.stet feeds ten hours of readings in five shapes, and allows each a minute. It allows 1 MB to three that have breaks, one of them with a stopped camera, and five times the one call's time to three cameras and a scale.
+- That a live run adds up to the one call's answer, keeps back nothing that's ready and counts what it holds. Random runs, with delays and without, mix readings, promises, refusals and takes. After each take they're compared with the one call, and with a search of every possible set for the last break.
+- A live run's time and memory. test/large_live.stet feeds ten hours of readings in six shapes, and allows each a minute. It allows 1 MB to four that have breaks, one with a stopped camera and one with a late scale, and five times the one call's time to three cameras and a scale.
 
 In case a claim is worded wrongly, the answers are also compared with brute-force searches and plain counts. Those use short lists, up to six required and three optional, with times on both sides of 0. Other tests shift and stretch such inputs to the ends of the Ints, and expect the same matches.
