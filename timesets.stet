@@ -13,12 +13,13 @@ import ./attachment_rules {
 }
 import ./delay_rules {
   are_all_ints, are_for_real_lists, corrected_leftovers, corrected_optional, corrected_required,
-  corrected_times, delay_of, is_an_int, is_out_of_range,
+  is_out_of_range,
 }
 import ./live/matcher
 import ./matching/assemble { with_optional_items }
 import ./matching/delays {
-  check_delays, correct_optional, correct_required, restamp, restamping_keeps_account,
+  check_delays, correct_optional, correct_required, restamp, restamping_keeps_accounts,
+  stamped_times_are_ints,
 }
 import ./matching/earliest { earliest_sets }
 import ./matching/holdups { count_holdups, find_bottleneck }
@@ -335,52 +336,11 @@ pub fn form_sets(
   var matching =
     match_times(correct_required(required, delays), max_spread, correct_optional(optional, delays))
   spec before = matching.leftovers
-  prove every list in 0..required.size {
-    required_times[list] == corrected_times(required[list], delay_of(delays, :required(list)))
-  }
-
-  prove every list in 0..optional.size {
-    optional_times[list] == corrected_times(optional[list], delay_of(delays, :optional(list)))
-  }
-
-  prove every leftover in before { is_an_int(leftover.time + delay_of(delays, leftover.list)) } by {
-    match leftover.list {
-      :required(list) => {
-        prove required[list].get(leftover.index) == leftover.time + delay_of(delays, leftover.list)
-      }
-      :optional(list) => {
-        prove optional[list].get(leftover.index) == leftover.time + delay_of(delays, leftover.list)
-      }
-    }
-  }
-
+  proof stamped_times_are_ints(required, optional, delays, matching.sets, before)
   restamp(edit matching.leftovers, delays)
-  prove every list, times in required {
-    accounts_for(matching.leftovers, :required(list), times, required_column(matching.sets, list))
-  } by {
-    restamping_keeps_account(
-      matching.leftovers,
-      before,
-      delays,
-      :required(list),
-      times,
-      required_column(matching.sets, list),
-    )
-  }
-
-  prove every list, times in optional {
-    accounts_for(matching.leftovers, :optional(list), times, optional_column(matching.sets, list))
-  } by {
-    restamping_keeps_account(
-      matching.leftovers,
-      before,
-      delays,
-      :optional(list),
-      times,
-      optional_column(matching.sets, list),
-    )
-  }
-
+  proof restamping_keeps_accounts(
+    required, optional, delays, matching.sets, before, matching.leftovers,
+  )
   matching
 }
 

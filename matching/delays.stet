@@ -1,11 +1,13 @@
 // Turns stamped times into the corrected ones that matching goes by, and back again.
 
+part delays_proofs
+
 import ../delay_rules {
   are_all_ints, are_for_real_lists, corrected_leftovers, corrected_optional, corrected_required,
   corrected_times, delay_of, is_an_int, is_out_of_range,
 }
-import ../rules { accounts_for, all_ascending, is_a_list }
-import ../timesets { InputError, Leftover, ListId }
+import ../rules { accounts_for, all_ascending, is_a_list, optional_column, required_column }
+import ../timesets { InputError, Leftover, ListId, TimeSet }
 
 // Refuses a delay for a list that doesn't exist.
 pub fn check_delays(delays: Map<ListId, Int>, required_lists: Size, optional_lists: Size)
@@ -97,18 +99,4 @@ spec fn is_restamped(leftover: Leftover, before: Leftover, delays: Map<ListId, I
 spec fn are_restamped(leftovers: [Leftover], before: [Leftover], delays: Map<ListId, Int>) -> Bool {
   leftovers.size == before.size
     and every at in 0..before.size { is_restamped(leftovers[at], before[at], delays) }
-}
-
-// A list's leftovers had their corrected times, so they now have their stamped ones.
-pub proof fn restamping_keeps_account(
-  leftovers: [Leftover],
-  before: [Leftover],
-  delays: Map<ListId, Int>,
-  list: ListId,
-  times: [Int],
-  used: [Size?],
-) {
-  require are_restamped(leftovers, before, delays)
-  require accounts_for(before, list, corrected_times(times, delay_of(delays, list)), used)
-  claim accounts_for(leftovers, list, times, used)
 }
