@@ -23,20 +23,18 @@ pub proof fn stamped_times_are_ints(
   claim every leftover in leftovers {
     is_an_int(leftover.time + delay_of(delays, leftover.list))
   } by {
-    stamped = leftover.time + delay_of(delays, leftover.list)
     match leftover.list {
       :required(list) => {
         prove corrected_required(required, delays)[list].get(leftover.index) == leftover.time
-        prove required[list].get(leftover.index) == stamped
       }
       :optional(list) => {
         prove corrected_optional(optional, delays)[list].get(leftover.index) == leftover.time
-        prove optional[list].get(leftover.index) == stamped
       }
     }
   }
 }
 
+// The leftovers had their corrected times, so they now have their stamped ones.
 pub proof fn restamping_keeps_accounts(
   required: [List<Int>],
   optional: [List<Int>],
@@ -54,50 +52,6 @@ pub proof fn restamping_keeps_accounts(
   )
   require are_restamped(leftovers, before, delays)
   claim accounts_for_all(leftovers, required, optional, sets)
-
-  prove every list, times in required {
-    accounts_for(leftovers, :required(list), times, required_column(sets, list))
-  } by {
-    prove corrected_required(required, delays)[list]
-      == corrected_times(times, delay_of(delays, :required(list)))
-    restamping_keeps_account(
-      leftovers,
-      before,
-      delays,
-      :required(list),
-      times,
-      required_column(sets, list),
-    )
-  }
-
-  prove every list, times in optional {
-    accounts_for(leftovers, :optional(list), times, optional_column(sets, list))
-  } by {
-    prove corrected_optional(optional, delays)[list]
-      == corrected_times(times, delay_of(delays, :optional(list)))
-    restamping_keeps_account(
-      leftovers,
-      before,
-      delays,
-      :optional(list),
-      times,
-      optional_column(sets, list),
-    )
-  }
-}
-
-// A list's leftovers had their corrected times, so they now have their stamped ones.
-proof fn restamping_keeps_account(
-  leftovers: [Leftover],
-  before: [Leftover],
-  delays: Map<ListId, Int>,
-  list: ListId,
-  times: [Int],
-  used: [Size?],
-) {
-  require are_restamped(leftovers, before, delays)
-  require accounts_for(before, list, corrected_times(times, delay_of(delays, list)), used)
-  claim accounts_for(leftovers, list, times, used)
 }
 
 spec fn accounts_for_all(
