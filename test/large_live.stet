@@ -4,7 +4,8 @@ import timesets { ListId, LiveMatcher, Matching }
 
 const ten_hours = 36_000_000
 
-// Each run has over three million readings, so keeping even a byte for each would break this limit.
+// Each run has at least 1.4 million readings, so keeping even a byte for each would break this
+// limit.
 const little_memory = 1 << 20
 const any_memory = Size.max_items()
 
@@ -119,7 +120,7 @@ fn main() {
   }
 
   // The scale's last weighing would be stamped after the ten hours.
-  late = line[..3] + [Device { period: 100, first: 180, delay: 180 }]
+  late = [line[0], Device { period: 100, first: 180, delay: 180 }]
   _ = compare("a late scale", late, 20, 359_999, little_memory, no_check)
 
   // The other three could form sets that leave no gap, so the sets lost cross every break.
