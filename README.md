@@ -248,6 +248,6 @@ Your first release proves the package again, which takes about a minute. Your ow
 - That another project can prove its own claims from these, which test/importer.sh tries.
 - The time taken. test/large.stet runs millions of items in awkward shapes, and fails if one takes over a minute. The one call's memory isn't tested.
 - That a live run adds up to the one call's answer, keeps back nothing that's ready and counts what it holds. Random runs, with delays and without, mix readings, promises, refusals and takes. After each take they're compared with the one call, and with a search of every possible set for the last break.
-- A live run's time and memory. test/large_live.stet feeds ten hours of readings in six shapes, and allows each a minute. It allows 1 MB to four that have breaks, one with a stopped camera and one with a late scale, and five times the one call's time to three cameras and a scale.
+- A live run's time and memory. test/large_live.stet and test/large_live_wide.stet feed ten hours of readings in six shapes, and allow each a minute. The first allows 1 MB to four that have breaks, one with a stopped camera and one with a late scale, and five times the one call's time to three cameras and a scale.
 
 In case a claim is worded wrongly, the answers are also compared with brute-force searches and plain counts. Those use short lists, up to six required and three optional, with times on both sides of 0. Other tests shift and stretch such inputs to the ends of the Ints, and expect the same matches.

@@ -7,15 +7,14 @@ const ten_hours = 36_000_000
 // Each run has at least 1.4 million readings, so keeping even a byte for each would break this
 // limit.
 const little_memory = 1 << 20
-const any_memory = Size.max_items()
 
 // Each case takes a few seconds at most, and would take hours if its time were quadratic.
 const time_limit = 60s
 
-data Mistake { what: Text }
+pub data Mistake { what: Text }
 
 // It's due to read every `period` milliseconds. From `stops` on, it only promises at those times.
-data Device { period: Int, first: Int = 0, stops: Int = ten_hours, delay: Int = 0 }
+pub data Device { period: Int, first: Int = 0, stops: Int = ten_hours, delay: Int = 0 }
 
 data Figures {
   sets: Int,
@@ -74,7 +73,7 @@ fn recording(device: Device) -> List<Int> {
 }
 
 // Returns the live run's time as a multiple of the one call's.
-fn compare(
+pub fn compare(
   name: Str,
   devices: [Device],
   max_spread: Int,
@@ -110,10 +109,12 @@ fn check_keeps_up(reached: Int, sets: Int, held: Int) fails Mistake {
   }
 }
 
-fn no_check(_reached: Int, _sets: Int, _held: Int) {}
+pub fn no_check(_reached: Int, _sets: Int, _held: Int) {}
+
+pub fn cameras_and_scale() -> List<Device> { [33, 40, 17, 100].map(period => Device { period }) }
 
 fn main() {
-  line = [33, 40, 17, 100].map(period => Device { period })
+  line = cameras_and_scale()
   ratio = compare("cameras and a scale", line, 20, 360_000, little_memory, check_keeps_up)
   if ratio > 5.0 {
     fail Mistake { what: "a live run took {ratio} times as long as the one call" }
@@ -126,12 +127,6 @@ fn main() {
   // The other three could form sets that leave no gap, so the sets lost cross every break.
   stopped = [Device { period: 33, stops: 30_000 }] + line[1..]
   _ = compare("a stopped camera", stopped, 200, 302, little_memory, no_check)
-
-  // There's a break at every reading, and hundreds of thousands of readings are in reach of it.
-  silent = [Device { period: 33, stops: 0 }] + line[1..]
-  _ = compare("a silent camera and a wide spread", silent, 2_000_000, 0, any_memory, no_check)
-
-  _ = compare("no break", line, 200, 360_000, any_memory, no_check)
 
   in_step = List.filled_by(4, first => Device { period: 33, first })
   _ = compare("everything matches", in_step, 10, 1_090_909, little_memory, no_check)
