@@ -154,7 +154,7 @@ A *possible set* is one reading from each required list, with any optional ones,
 
 **With a wide spread there may be no break,** and the first set can depend on the very last reading. Then the matcher waits, and holds every reading until there's a break or you finish. Breaks keep coming if one required list's readings are always more than twice the spread apart.
 
-While breaks keep coming and you keep taking, memory doesn't grow with the length of the run, though a list that runs ahead is held until the others' clocks catch up. With breaks or without, the time grows in step with the number of readings. Ten hours of three cameras and a scale, with a take after each reading, takes about half a second. That's a third of the one call's time if many readings are left over, and about three times it if none are. With no break it takes up to 3 seconds, and at most about four times the one call. Each reading also takes time for each list, and the matcher keeps a count for each pair of required lists.
+While breaks keep coming and you keep taking, memory doesn't grow with the length of the run, though a list that runs ahead is held until the others' clocks catch up. With breaks or without, the time grows in step with the number of readings. Ten hours of three cameras and a scale, with a take after each reading, takes about half a second. That's a third of the time that `form_sets` takes if many readings are left over, and about three times it if none are. With no break it takes up to 3 seconds, and at most about four times as long as `form_sets`. Each reading also takes time for each list, and the matcher keeps a count for each pair of required lists.
 
 ## Allowing for a device's delay
 If a device stamps its readings late, give its list a *delay*, in the unit of the times. It's negative for a device that stamps early, and 0 for a list that's given none. Here a scale stamps each weighing 80 ms after the camera sees the part.
@@ -195,7 +195,7 @@ A reading's *corrected* time is its stamped time less its list's delay. Indexes 
 A delay for a list that doesn't exist fails with `:no_list_for_delay(list)`, unless the input has one of the faults above too. A corrected time has to fit in an Int. If one doesn't, `form_sets` fails with `:out_of_range(list, index)`, and `feed` fails with `:out_of_range(list)` and changes nothing. A program that gives no delays never gets these, but a `match` on every case of `InputError` or `FeedError` needs arms for them.
 
 ## What's proved
-These hold for every input, with any delays, and go by corrected times unless they say otherwise. The claims are on `form_sets`, in proved.stet and in live/matcher.stet, and the four rules files define their terms. All but the last group are about the one call.
+These hold for every input, with any delays, and go by corrected times unless they say otherwise. The last group is about a `LiveMatcher`, and the others are proved only of `form_sets`. The claims are in timesets.stet, proved.stet and live/matcher.stet, and the files whose names end in rules.stet define their terms.
 
 **The sets**
 - Each set has one item from each required list, and at most one from each optional list.
@@ -218,24 +218,24 @@ These hold for every input, with any delays, and go by corrected times unless th
 - No list costs more sets than the one that's named. If none is named, none costs any.
 
 **Delays**
-- If devices stamp everything later, and you add those amounts to their delays, the two calls' answers have the same sets, unused items, reasons and figures.
+- If a device stamps everything later by some amount, and you add that amount to its delay, you get the same sets, unused items, reasons and figures.
 
 **Refusals**
-- Just the bad input named above is refused, and the fault that a refusal names is really there. A delay is only blamed if nothing else is wrong.
+- A call is refused if it has one of the faults named above, and never otherwise. The fault that it names is really there, and a delay is only blamed if nothing else is wrong.
 - A call always ends, and never panics, unless memory runs out.
 
 **A live run**
-- Just the starts, readings and promises named above are refused, and a refusal names the true fault, list and stamped clock. A refused reading or promise changes nothing.
+- A start, a reading or a promise is refused if it has one of the faults named above, and never otherwise. The refusal names the true fault, list and stamped clock. A refused reading or promise changes nothing.
 - An accepted reading gets its list's next index. Clocks move only as described above, and taking doesn't change them.
-- Each set that's handed out has an accepted reading from each required list, and at most one from each optional list. Their corrected times are all within the extent that the set reports, and that's never wider than allowed.
+- Each set that's handed out has an accepted reading from each required list, and at most one from each optional list. Each is at or after the set's `earliest`, by no more than its `spread`, and that's never more than allowed.
 - Successive sets move forward in every list, even from one take to the next, so no reading is in two sets.
 - Taking, previewing and finishing always end.
 
 ### Where the proofs stop
-- That a live run gives the one call's answer, and gives it as soon as it's ready, is only tested. So are its leftovers with their stamped times, its figures and the number held. It isn't proved never to panic.
-- Tightness and closeness are proved of one set or attachment at a time. Moving several at once might give a smaller total.
+- A live run's sets are proved valid, but not that it finds them all or accounts for every reading. It's only tested that it gives the same sets, leftovers and figures as `form_sets`, gives them as soon as they're ready, and counts what it holds. It isn't proved never to panic.
+- Tightness and closeness are proved of one set or attachment at a time. Moving several at once might make them far tighter, as when [a long run of sets is a frame out](#how-it-matches).
 - An optional list doesn't make way for a later one, so the total of all the lists' attachments may not be the greatest possible.
-- They don't say which of two equally close attachments is made, or which fault is named if an input has several, except that a delay's comes last.
+- The proofs don't say which of two equally close attachments is made, or which fault is named if an input has several, except that a delay's comes last.
 - They don't cover printed words, time or memory.
 
 ### In your own program
@@ -246,8 +246,8 @@ Your first release proves the package again, which takes about a minute. Your ow
 - Which of two equally close times is attached, and which of several faults is named.
 - The examples above, which test/readme.sh runs and releases in a new project, the figures for the three cameras, and the demo's output.
 - That another project can prove its own claims from these, which test/importer.sh tries.
-- The time taken. test/large.stet runs millions of items in awkward shapes, and fails if one takes over a minute. The one call's memory isn't tested.
-- That a live run adds up to the one call's answer, keeps back nothing that's ready and counts what it holds. Random runs, with delays and without, mix readings, promises, refusals and takes. After each take they're compared with the one call, and with a search of every possible set for the last break.
-- A live run's time and memory. test/large_live.stet and test/large_live_wide.stet feed ten hours of readings in six shapes, and allow each a minute. The first allows 1 MB to four that have breaks, one with a stopped camera and one with a late scale, and five times the one call's time to three cameras and a scale.
+- The time taken. test/large.stet runs millions of items in awkward shapes, and fails if one takes over a minute. The memory that `form_sets` uses isn't tested.
+- That a live run adds up to the answer of `form_sets`, keeps back nothing that's ready and counts what it holds. Random runs, with delays and without, mix readings, promises, refusals and takes. After each take they're compared with `form_sets`, and with a search of every possible set for the last break.
+- A live run's time and memory. test/large_live.stet and test/large_live_wide.stet feed ten hours of readings in six shapes, and allow each a minute. The first allows 1 MB to four that have breaks, one with a stopped camera and one with a late scale, and five times the time of `form_sets` to three cameras and a scale.
 
 In case a claim is worded wrongly, the answers are also compared with brute-force searches and plain counts. Those use short lists, up to six required and three optional, with times on both sides of 0. Other tests shift and stretch such inputs to the ends of the Ints, and expect the same matches.
