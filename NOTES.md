@@ -1,8 +1,7 @@
 # Notes
 
 ## Open questions about the spec
-- What should happen when a corrected time doesn't fit in an Int? For now the one call is refused, or in a live run that reading is, since a set's earliest time couldn't be reported. It can't happen without a delay.
-- Does rule 16 cover a program that matches every case of `InputError` or `FeedError`, with no `else`? For now it doesn't. The refusals for delays are new cases of those types, so the compiler asks such a program for an arm for each. Avoiding that would take a second one call and a second kind of live matcher.
+None.
 
 ## Rules that must always hold
 Spreads, reach and breaks go by corrected times. So do the clocks and leftovers in rule 11.
@@ -22,8 +21,9 @@ Spreads, reach and breaks go by corrected times. So do the clocks and leftovers 
 13. While breaks keep coming and I keep taking, a live run's memory doesn't grow with its length.
 14. A program that imports the package can be released.
 15. If a device stamps everything later by some amount, and I add that amount to its delay, I get the same sets, reasons and figures.
-16. A program that gives no delays works unchanged, with the same answers and speed.
+16. A program that gives no delays, or no longest jump, has the same answers and speed as if the package had none. It works unchanged, except that one that lists every kind of refusal may have to add the new ones.
 17. Every time that I pass in is as stamped, and so are a leftover's time and the clock in a refusal.
+18. A reading that's refused as too far ahead leaves the run as if it had never been sent.
 
 ## Other rules
 - The caller says which lists are optional by passing them apart from the required ones, so a set's required members never have to be unwrapped.
@@ -40,10 +40,12 @@ Spreads, reach and breaks go by corrected times. So do the clocks and leftovers 
 - A required list's sets lost are the greatest number of sets that the other required lists could form at the same spread, less the number formed now. The figure is never negative, and is 0 if only one list is required.
 - The bottleneck is the required list with the most sets lost. Among those that tie, even at 0, it's the one with the most holdups, and then the first. It's none when no required item is left over.
 - A slow list costs sets, so it may be named when a faster one has stopped. The package doesn't guess which is at fault.
-- A live matcher checks its start as the one call does, so having no required list is named before a negative spread, and that before a delay for a list that doesn't exist.
+- A live matcher checks its start as the one call does, so having no required list is named before a negative spread, and that before a delay for a list that doesn't exist. A negative longest jump is refused too, but only if nothing else is wrong.
 - A reading at exactly its list's clock is accepted. A promise that's earlier than the clock is accepted too, and does nothing.
 - A promise for every list gives each the same stamped time, whatever its delay. A promise is accepted even if its corrected time wouldn't fit in an Int.
 - A reading that's before its list's clock is refused as too early, even if its corrected time wouldn't fit either.
+- A reading that's more than the longest jump past its list's clock, both as stamped, is refused as too far ahead, unless another refusal applies. One that's exactly that far past is accepted. Promises aren't limited.
+- A list whose clock is the least Int has no limit on its jump, even if it has had a reading or a promise at that time.
 - A list that hasn't been heard from has the least Int as its clock. So no reading is too early for it, and whatever it could still change isn't ready until it has a reading or a promise. That goes for optional lists too.
 - An optional list's leftover is ready along with the sets up to the same break, since no later reading could change it. Nothing else is ready sooner than rule 11 asks.
 - Each take lists its leftovers as the one call does, list by list with the required lists first.
