@@ -1,6 +1,7 @@
 // What a preview costs. A test's clock is simulated, so these count the bytes that it allocates,
 // and test/large_previews.stet times it.
 
+import random
 import sim
 import timesets { ListId, LiveMatcher }
 
@@ -41,4 +42,69 @@ test "after one large take, a preview costs what it would after many small ones"
   _ = once.take_ready()
   expect once.held() == 4 and once.preview() == often.preview()
   expect preview_cost(once) == preview_cost(often)
+}
+
+// A live matcher, beside the times that each list was fed. The required lists come first.
+type Run { matcher: LiveMatcher, required_lists: Size, fed: List<List<Int>>, now: Int = 0 }
+
+fn Run.id(self, list: Size) -> ListId {
+  if list < @required_lists { :required(list) } else { :optional(list - @required_lists) }
+}
+
+// Feeds a spell of readings, which may be all at one time, too close for a break, without some of
+// the lists, or never taken. Any of those makes a backlog.
+fn Run.feed_spell(edit self, edit rng: random.Rng) {
+  is_on = @fed.map(_ => rng.below(4) > 0)
+  (frames, period, is_taken) = ([3, 300][rng.below(2)], [0, 1, 33][rng.below(3)], rng.below(2) == 0)
+  for _ in 0..frames {
+    @now += period
+    for list in 0..@fed.size {
+      if not is_on[list] { continue }
+      @matcher.feed(@id(list), @now)
+      @fed[list].push(@now)
+    }
+
+    if is_taken { _ = @matcher.take_ready() }
+  }
+}
+
+// A new run that's been fed just the readings that this one holds.
+fn Run.without_its_past(self) -> LiveMatcher {
+  var fresh = LiveMatcher(@required_lists, @matcher.max_spread, @fed.size - @required_lists)
+  rest = @matcher.preview()
+  for list, times in @fed {
+    in_sets = rest.sets.filter_map(set => {
+      if list < @required_lists { set.required[list] } else { set.optional[list - @required_lists] }
+    })
+
+    unused = rest.leftovers.filter(item => item.list == @id(list)).map(item => item.index)
+    for index in (in_sets + unused).sorted() { fresh.feed(@id(list), times[index]) }
+  }
+
+  expect fresh.held() == @matcher.held()
+  fresh
+}
+
+test "a preview costs about what it would in a new run that holds the same readings" (seed: u64) {
+  var rng = random.new(seed)
+  (required_lists, optional_lists) = (1 + rng.below(3), rng.below(3))
+  max_spread = [0, 10, 5000][rng.below(3)]
+  var run = Run {
+    matcher: LiveMatcher(required_lists, max_spread, optional_lists),
+    required_lists,
+    fed: List.filled(required_lists + optional_lists, []),
+  }
+
+  for _ in 0..4 {
+    run.feed_spell(edit rng)
+
+    // A backlog is taken a part at a time, and some of what's taken is still in reach at the end.
+    for ahead in [-1000, -33, 0, max_spread + 1] {
+      run.matcher.promise_all(run.now + ahead)
+      _ = run.matcher.take_ready()
+      expect preview_cost(run.matcher) <= 2 * preview_cost(run.without_its_past())
+    }
+
+    run.now += max_spread + 1
+  }
 }
