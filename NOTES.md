@@ -24,6 +24,7 @@ Spreads, reach and breaks go by corrected times. So do the clocks and leftovers 
 16. A program that gives no delays, or no longest jump, has the same answers and speed as if the package had none. It works unchanged, except that one that lists every kind of refusal may have to add the new ones.
 17. Every time that I pass in is as stamped, and so are a leftover's time and the clock in a refusal.
 18. A reading that's refused as too far ahead leaves the run as if it had never been sent.
+19. A preview's time depends on what's held now, and not on any backlog that I've already taken.
 
 ## Other rules
 - The caller says which lists are optional by passing them apart from the required ones, so a set's required members never have to be unwrapped.

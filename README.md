@@ -144,7 +144,7 @@ at the end: required list 0, item 4 is left over
 | `promise(list, time)`, `promise_all(time)` | Says that one list, or every list, has no more readings before that time. |
 | `take_ready()` | Hands out the `sets` and `leftovers` that are ready. Each comes once and is final. Sets come in order, and so do each list's leftovers. |
 | `held()` | Counts the readings that were accepted and haven't been handed out. |
-| `preview()` | Returns what `finish` would now, and changes nothing. It matches all that's held, so it's slow when much is. |
+| `preview()` | Returns what `finish` would now, and changes nothing. It matches all that's held, so it's slow when much is. A backlog that you've taken doesn't slow it. |
 | `finish()` | Returns what wasn't taken, with the `holdups`, `sets_lost` and `bottleneck` of the whole run. A program that uses the matcher afterwards doesn't compile. |
 
 A list's *clock* is the latest time fed or promised for it, and never moves back. A reading before it fails with `:too_early(list, clock)`. A reading or promise for a list that doesn't exist fails with `:no_such_list(list)`. Neither changes anything, so you can go on.
@@ -249,5 +249,6 @@ Your first release proves the package again, which takes about a minute. Your ow
 - The time taken. test/large.stet runs millions of items in awkward shapes, and fails if one takes over a minute. The memory that `form_sets` uses isn't tested.
 - That a live run adds up to the answer of `form_sets`, keeps back nothing that's ready and counts what it holds. Random runs, with delays and without, mix readings, promises, refusals and takes. After each take they're compared with `form_sets`, and with a search of every possible set for the last break.
 - A live run's time and memory. test/large_live.stet and test/large_live_wide.stet feed ten hours of readings in six shapes, and allow each a minute. The first allows 1 MB to four that have breaks, one with a stopped camera and one with a late scale, and five times the time of `form_sets` to three cameras and a scale.
+- That a backlog doesn't slow later previews. test/large_previews.stet times them after two kinds of hour-long backlog. In random runs with other kinds too, a preview may allocate at most twice what it would in a new run that holds the same readings.
 
 In case a claim is worded wrongly, the answers are also compared with brute-force searches and plain counts. Those use short lists, up to six required and three optional, with times on both sides of 0. Other tests shift and stretch such inputs to the ends of the Ints, and expect the same matches.

@@ -1,6 +1,7 @@
 // One list of a live run: its clock, and its readings that haven't been matched yet.
 
 import ../rules { is_ascending }
+import ./queues { compact_copy }
 
 pub type Lane {
   pub readonly delay: Int,
@@ -21,6 +22,8 @@ pub type Lane {
   }
 
 pub fn Lane.new(delay: Int = 0) -> Lane { Lane { delay } }
+
+pub fn Lane.compact_copy(self) -> Lane { Lane { ..self, times: compact_copy(@times) } }
 
 pub spec fn Lane.accepted(self) -> Int { @matched + @times.size }
 

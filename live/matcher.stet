@@ -181,7 +181,7 @@ fn LiveMatcher.slowest_clock(self) -> i128 {
 // How many readings have been accepted and not yet handed out.
 pub fn LiveMatcher.held(self) -> Int { @lanes.sum(lane => lane.times.size) + @pending.count() }
 
-// Returns what `finish` would, and lets the run go on.
+// Returns what `finish` would, and lets the run go on. Its time depends on what's held now.
 pub fn LiveMatcher.preview(self) -> Matching {
   claim terminates
   claim @could_form(result.sets)
@@ -190,9 +190,9 @@ pub fn LiveMatcher.preview(self) -> Matching {
     max_spread: @max_spread,
     required_lists: @required_lists,
     delays: @delays,
-    lanes: @lanes,
+    lanes: @lanes.map(lane => lane.compact_copy()),
     sweep: @sweep,
-    pending: @pending,
+    pending: @pending.compact_copy(),
     sets_formed: @sets_formed,
   }.finish()
 }

@@ -5,13 +5,14 @@
 
 import ../matching/leftovers { has_item_in_reach, required_reason }
 import ../timesets { Leftover }
+import ./queues { compact_copy }
 
 // Each field has an entry for each required list.
 pub type Pending {
   waiting: List<Deque<Reading>>,
-  // The times of the recent readings that have been through matching.
+  // The times of the readings that have been through matching. A release drops all but the latest.
   recent: List<List<Int>>,
-  // Those of them that are in no set.
+  // The same, for just the readings that are in no set.
   spare: List<List<Int>>,
   // Counts the leftovers that have been released.
   pub readonly holdups: List<Int>,
@@ -26,6 +27,10 @@ pub fn Pending.new(required_lists: Size) -> Pending {
     spare: List.filled(required_lists, []),
     holdups: List.filled(required_lists, 0),
   }
+}
+
+pub fn Pending.compact_copy(self) -> Pending {
+  Pending { ..self, waiting: @waiting.map(readings => compact_copy(readings)) }
 }
 
 pub fn Pending.count(self) -> Int { @waiting.sum(readings => readings.size) }
@@ -55,15 +60,14 @@ pub fn Pending.release(edit self, last_break: i128, max_spread: Int) -> List<Lef
     }
   }
 
-  for edit times in @recent { forget(edit times, deadline - max_spread) }
-  for edit times in @spare { forget(edit times, deadline - max_spread) }
+  // Each leftover that's still to be released is after the deadline, so no time up to the break is
+  // too late to be in its reach. If any of a list's times is in reach, then, its latest is.
+  for edit times in @recent { keep_latest(edit times) }
+  for edit times in @spare { keep_latest(edit times) }
 
   leftovers
 }
 
-// Drops the older half of the times, once none of it is after `stale`. Dropping each at once would
-// move all of the others every time.
-fn forget(edit times: List<Int>, stale: i128) {
-  middle = times.size / 2
-  if times.get(middle) is some(time) and time <= stale { times.remove_range(0, middle + 1) }
+fn keep_latest(edit times: List<Int>) {
+  if times.size > 1 { times.remove_range(0, times.size - 1) }
 }
