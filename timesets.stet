@@ -117,6 +117,8 @@ pub type InputError =
   | no_list_for_delay(list: ListId)
   // This item's corrected time doesn't fit in an Int.
   | out_of_range(list: ListId, index: Size)
+  // Only a live run has a longest jump.
+  | negative_jump
 
 InputError is Shown {
   fn text(self) -> Text {
@@ -126,6 +128,7 @@ InputError is Shown {
       :unsorted(list, index) => "item {index} of {list} is earlier than the one before it"
       :no_list_for_delay(list) => "there's a delay for {list}, but no such list"
       :out_of_range(list, index) => "item {index} of {list}, less its delay, doesn't fit in an Int"
+      :negative_jump => "the longest jump can't be negative"
     }
   }
 }
@@ -144,6 +147,8 @@ pub type FeedError =
   | too_early(list: ListId, clock: Int)
   // The reading's corrected time doesn't fit in an Int.
   | out_of_range(list: ListId)
+  // The reading is more than the run's longest jump past its list's clock.
+  | too_far_ahead(list: ListId, clock: Int)
 
 FeedError is Shown {
   fn text(self) -> Text {
@@ -151,6 +156,7 @@ FeedError is Shown {
       :no_such_list(list) => "there's no {list}"
       :too_early(list, clock) => "{list} can't have a reading before {clock}"
       :out_of_range(list) => "the reading for {list}, less its delay, doesn't fit in an Int"
+      :too_far_ahead(list, clock) => "the reading for {list} is too far ahead of its clock, {clock}"
     }
   }
 }
@@ -198,6 +204,8 @@ pub fn form_sets(
   claim if fails :out_of_range(:optional(list), index) {
     is_out_of_range(optional_times, list, index)
   }
+
+  claim never fails :negative_jump
 
   // The delays are only blamed if nothing else is wrong.
   claim if fails :no_list_for_delay(_) | :out_of_range(_, _) {
@@ -381,7 +389,7 @@ fn check_input(required: [List<Int>], max_spread: Int, optional: [List<Int>]) fa
   claim if fails :negative_spread { max_spread < 0 }
   claim if fails :unsorted(:required(list), index) { steps_back_at(required, list, index) }
   claim if fails :unsorted(:optional(list), index) { steps_back_at(optional, list, index) }
-  claim never (fails :no_list_for_delay(_) | :out_of_range(_, _))
+  claim never (fails :no_list_for_delay(_) | :out_of_range(_, _) | :negative_jump)
 
   if required.is_empty() { fail :no_required_list }
   if max_spread < 0 { fail :negative_spread }

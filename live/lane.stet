@@ -45,6 +45,12 @@ pub spec fn all_continue(lanes: [Lane], before: [Lane]) -> Bool {
   lanes.size == before.size and every list in 0..lanes.size { lanes[list].continues(before[list]) }
 }
 
+// Whether a stamped time is more than this far past the clock. A clock that's still where it starts
+// says nothing about the time, so no reading jumps from it.
+pub fn Lane.would_jump(self, time: Int, longest_jump: Int) -> Bool {
+  @clock != Int.min_value() and i128(time) - @clock > longest_jump
+}
+
 // Takes a stamped time, and returns the reading's index. If its corrected time doesn't fit in an
 // Int, this returns none and changes nothing.
 pub fn Lane.add(edit self, time: Int) -> Size? {

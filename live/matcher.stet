@@ -14,6 +14,7 @@ import ./sweep { Sweep }
 // It's unique so that `finish` uses it up, and feeding it afterwards doesn't compile.
 pub unique type LiveMatcher {
   pub readonly max_spread: Int,
+  pub readonly longest_jump: Int?,
   required_lists: Size,
   delays: Map<ListId, Int>,
   // The required lists, and then the optional ones.
@@ -23,36 +24,46 @@ pub unique type LiveMatcher {
   sets_formed: Size = 0,
 }
   claim 0 < @required_lists <= @lanes.size
+  claim if @longest_jump is some(jump) { jump >= 0 }
   claim @pending.holdups.size == @required_lists and @sweep.tally.lists() == @required_lists
   claim every list: ListId {
     if @has(list) { @lanes[@position(list)].delay == @delay(list) }
   }
   claim every method {
-    @max_spread == old @max_spread and identical(@delays, old @delays)
+    @max_spread == old @max_spread
+      and @longest_jump == old @longest_jump
+      and identical(@delays, old @delays)
   }
 
 // Starts a run with this many lists of each kind. `delays` says how late a list's device stamps its
 // readings, and is negative if it's early. Every time that's fed or promised is as stamped.
+//
+// A reading that's more than `longest_jump` past its list's clock is refused, so that a wild time
+// can't shut the list out. Promises aren't limited, so after a true gap, promise and feed again.
 pub fn LiveMatcher.new(
   required_lists: Size,
   max_spread: Int,
   optional_lists: Size = 0,
   delays: Map<ListId, Int> = Map(),
+  longest_jump: Int? = none,
 ) -> LiveMatcher fails InputError {
+  spec is_jump_negative = longest_jump is some(jump) and jump < 0
+  spec is_otherwise_right = required_lists > 0
+    and max_spread >= 0
+    and are_for_real_lists(delays, required_lists, optional_lists)
+
   claim (fails :no_required_list) == (required_lists == 0)
   claim (fails :negative_spread) == (required_lists > 0 and max_spread < 0)
   claim never fails :unsorted(_, _) | :out_of_range(_, _)
-  claim succeeds
-    == (required_lists > 0
-      and max_spread >= 0
-      and are_for_real_lists(delays, required_lists, optional_lists))
+  claim succeeds == (is_otherwise_right and not is_jump_negative)
+  claim (fails :negative_jump) == (is_otherwise_right and is_jump_negative)
   claim if fails :no_list_for_delay(list) {
     delays.has(list) and not is_a_list(list, required_lists, optional_lists)
   }
 
   // It has just those lists and delays, and no time is too early to be a list's item 0.
   claim if succeeds {
-    result.max_spread == max_spread and every list: ListId {
+    result.max_spread == max_spread and result.longest_jump == longest_jump and every list: ListId {
       result.has(list) == is_a_list(list, required_lists, optional_lists)
         and result.delay(list) == delay_of(delays, list)
         and result.clock(list) == Int.min_value()
@@ -63,8 +74,10 @@ pub fn LiveMatcher.new(
   if required_lists == 0 { fail :no_required_list }
   if max_spread < 0 { fail :negative_spread }
   check_delays(delays, required_lists, optional_lists)
+  if longest_jump is some(jump) and jump < 0 { fail :negative_jump }
   LiveMatcher {
     max_spread,
+    longest_jump,
     required_lists,
     delays,
     lanes: List.filled_by(required_lists, list => Lane(delays.get(:required(list)) else 0))
@@ -76,12 +89,27 @@ pub fn LiveMatcher.new(
 
 // Adds a list's next reading, and returns the index that sets and leftovers will know it by.
 pub fn LiveMatcher.feed(edit self, list: ListId, time: Int) -> ignorable Size fails FeedError {
+  spec is_otherwise_right =
+    (old @has(list)) and time >= (old @clock(list)) and is_an_int(time - (old @delay(list)))
+  spec is_too_far_ahead = (old @longest_jump) is some(jump)
+    and (old @clock(list)) > Int.min_value()
+    and time > (old @clock(list)) + jump
+
   // Only a bad reading is refused, the refusal is true, and it changes nothing.
-  claim succeeds == (old @has(list) and time >= old @clock(list) and is_an_int(time - @delay(list)))
+  claim succeeds == (is_otherwise_right and not is_too_far_ahead)
   claim if fails :no_such_list(named) { named == list and not @has(list) }
   claim if fails :too_early(named, clock) { named == list and time < clock == @clock(list) }
   claim if fails :out_of_range(named) { named == list and not is_an_int(time - @delay(list)) }
+  claim if fails :too_far_ahead(named, clock) { named == list and clock == @clock(list) }
+  claim (fails :too_far_ahead(_, _)) == (is_otherwise_right and is_too_far_ahead)
   claim if fails { identical(self, old self) }
+
+  // However wild it is, it can't put any list's clock more than the longest jump ahead.
+  claim every other: ListId {
+    if @longest_jump is some(jump) and (old self).clock(other) > Int.min_value() {
+      @clock(other) - (old self).clock(other) <= jump
+    }
+  }
 
   // An accepted one gets its list's next index, and moves just that list's clock.
   claim if succeeds {
@@ -106,6 +134,11 @@ pub fn LiveMatcher.feed(edit self, list: ListId, time: Int) -> ignorable Size fa
 
   edit lane = @lanes[@position_of(list)]
   if time < lane.clock { fail :too_early(list, lane.clock) }
+  if @longest_jump is some(jump) and lane.would_jump(time, jump) {
+    if time.checked_sub(lane.delay) is none { fail :out_of_range(list) }
+    fail :too_far_ahead(list, lane.clock)
+  }
+
   lane.add(time) else fail :out_of_range(list)
 }
 
@@ -188,6 +221,7 @@ pub fn LiveMatcher.preview(self) -> Matching {
 
   LiveMatcher {
     max_spread: @max_spread,
+    longest_jump: @longest_jump,
     required_lists: @required_lists,
     delays: @delays,
     lanes: @lanes.map(lane => lane.compact_copy()),

@@ -8,6 +8,7 @@ import ./model { Call, OptionalLists, RequiredLists, Spread }
 type Run {
   matcher: LiveMatcher,
   max_spread: Int,
+  longest_jump: Int?,
   required_lists: Size,
   // These three have the required lists, and then the optional ones. The times are as stamped.
   delays: List<Int>,
@@ -17,7 +18,7 @@ type Run {
   leftovers: List<Leftover> = [],
 }
 
-fn Run.new(call: Call, delays: [Int]) -> Run {
+fn Run.new(call: Call, delays: [Int], longest_jump: Int? = none) -> Run {
   lists = call.required.size + call.optional.size
   Run {
     matcher: LiveMatcher(
@@ -25,8 +26,10 @@ fn Run.new(call: Call, delays: [Int]) -> Run {
       call.max_spread,
       call.optional.size,
       by_id(delays, call.required.size),
+      longest_jump,
     ),
     max_spread: call.max_spread,
+    longest_jump,
     required_lists: call.required.size,
     delays,
     accepted: List.filled(lists, []),
@@ -61,9 +64,26 @@ fn Run.feed(edit self, list: Size, time: Int) {
     return
   }
 
+  if @clocks[list] is some(clock) and @longest_jump is some(jump) and time > clock + jump {
+    expect @matcher.feed(id, time) fails :too_far_ahead(named, given)
+      and named == id
+      and given == clock
+    return
+  }
+
   expect @matcher.feed(id, time) == @accepted[list].size
   @accepted[list].push(time)
   @note_time(list, time)
+}
+
+// Feeds a reading that has to be refused, if the list has a clock to refuse it by.
+fn Run.feed_stray(edit self, list: Size, edit rng: random.Rng) {
+  clock = @clocks[list] else return
+  if @longest_jump is some(jump) and rng.below(3) > 0 {
+    @feed(list, clock + jump + [1, 1_000_000_000_000][rng.below(2)])
+  } else {
+    @feed(list, clock - 1 - rng.below(3))
+  }
 }
 
 fn Run.promise(edit self, list: Size, time: Int) {
@@ -132,17 +152,21 @@ fn Run.check_nothing_is_kept_back(self) {
 
 fn no_delays(call: Call) -> List<Int> { List.filled(call.required.size + call.optional.size, 0) }
 
-// Runs the call as it is, and then from devices that stamp the same readings late or early.
+// Runs the call as it is, then from devices that stamp the same readings late or early, and then
+// with a longest jump too.
 fn check_run(call: Call, edit rng: random.Rng) {
-  check_stamped_run(call, no_delays(call), edit rng)
+  check_stamped_run(call, no_delays(call), none, edit rng)
   delays = model.random_delays(call, edit rng)
-  check_stamped_run(model.shifted(call, delays), delays, edit rng)
+  check_stamped_run(model.shifted(call, delays), delays, none, edit rng)
+  longest_jump = rng.below(12)
+  check_stamped_run(model.shifted(call, delays), delays, longest_jump, edit rng)
 }
 
-// Feeds the call's readings in a random order of lists, among promises, takes and late readings.
-fn check_stamped_run(call: Call, delays: [Int], edit rng: random.Rng) {
+// Feeds the call's readings in a random order of lists, among promises, takes and stray readings.
+// One that's refused after a true gap is fed again, until a promise has let it in.
+fn check_stamped_run(call: Call, delays: [Int], longest_jump: Int?, edit rng: random.Rng) {
   lists = call.required + call.optional
-  var run = Run(call, delays)
+  var run = Run(call, delays, longest_jump)
 
   // In some runs the lists keep pace, and in others one gets far ahead.
   (disorder, takes) = (rng.below(4), 1 + rng.below(3))
@@ -153,7 +177,7 @@ fn check_stamped_run(call: Call, delays: [Int], edit rng: random.Rng) {
     match rng.below(8) {
       0 => run.promise(list, (next[list] else (soonest + 30)) - rng.below(3))
       1 | 2 => run.promise_all(soonest - rng.below(2))
-      3 => if run.clocks[list] is some(clock) { run.feed(list, clock - 1 - rng.below(3)) }
+      3 => run.feed_stray(list, edit rng)
       else => if next[list] is some(time) { run.feed(list, time) }
     }
 
