@@ -10,7 +10,7 @@ import ./queues { compact_copy }
 // Each field has an entry for each required list.
 pub type Pending {
   waiting: List<Deque<Reading>>,
-  // The times of the readings that have been through matching. A release drops all but the latest.
+  // The times of the readings that have been through matching. A release keeps at most the latest.
   recent: List<List<Int>>,
   // The same, for just the readings that are in no set.
   spare: List<List<Int>>,
@@ -62,12 +62,15 @@ pub fn Pending.release(edit self, last_break: i128, max_spread: Int) -> List<Lef
 
   // Each leftover that's still to be released is after the deadline, so no time up to the break is
   // too late to be in its reach. If any of a list's times is in reach, then, its latest is.
-  for edit times in @recent { keep_latest(edit times) }
-  for edit times in @spare { keep_latest(edit times) }
+  for edit times in @recent { keep_latest(edit times, deadline - max_spread) }
+  for edit times in @spare { keep_latest(edit times, deadline - max_spread) }
 
   leftovers
 }
 
-fn keep_latest(edit times: List<Int>) {
-  if times.size > 1 { times.remove_range(0, times.size - 1) }
+// Keeps none if the latest isn't after `stale`, since an empty list is quicker to search.
+fn keep_latest(edit times: List<Int>, stale: i128) {
+  latest = times.last() else return
+  times[0] = latest
+  times.truncate(if latest > stale { 1 } else { 0 })
 }
