@@ -139,7 +139,7 @@ at the end: required list 0, item 4 is left over
 
 | Call | What it does |
 |-|-|
-| `LiveMatcher(required_lists, max_spread, optional_lists, delays)` | Starts a run. It fails if no list is required, the spread is negative or a [delay](#allowing-for-a-devices-delay) is for a list that doesn't exist. |
+| `LiveMatcher(required_lists, max_spread, optional_lists, delays, longest_jump)` | Starts a run. It fails if no list is required, the spread is negative, a [delay](#allowing-for-a-devices-delay) is for a list that doesn't exist or the [longest jump](#refusing-wild-times) is negative. |
 | `feed(list, time)` | Adds a reading, and returns its index. Indexes count each list's accepted readings from 0, for the whole run. |
 | `promise(list, time)`, `promise_all(time)` | Says that one list, or every list, has no more readings before that time. |
 | `take_ready()` | Hands out the `sets` and `leftovers` that are ready. Each comes once and is final. Sets come in order, and so do each list's leftovers. |
@@ -155,6 +155,50 @@ A *possible set* is one reading from each required list, with any optional ones,
 **With a wide spread there may be no break,** and the first set can depend on the very last reading. Then the matcher waits, and holds every reading until there's a break or you finish. Breaks keep coming if one required list's readings are always more than twice the spread apart.
 
 While breaks keep coming and you keep taking, memory doesn't grow with the length of the run, though a list that runs ahead is held until the others' clocks catch up. With breaks or without, the time grows in step with the number of readings. Ten hours of three cameras and a scale, with a take after each reading, takes about half a second. That's a third of the time that `form_sets` takes if many readings are left over, and about three times it if none are. With no break it takes up to 3 seconds, and at most about four times as long as `form_sets`. Each reading also takes time for each list, and the matcher keeps a count for each pair of required lists.
+
+### Refusing wild times
+A clock never moves back, so if a glitch sends one time from far in the future, every normal reading of that list is then too early. Times alone can't tell a glitch from a long gap, so give the run a *longest jump*. A reading that's more than that past its list's clock, both as stamped, fails with `:too_far_ahead(list, clock)`, and the run goes on as if it had never been sent. If another refusal applies too, you get that one.
+
+```stet
+import local/timesets { ListId, LiveMatcher }
+
+const camera = ListId.required(0)
+const scale = ListId.required(1)
+const glitch = 1_000_000_000_000
+
+fn main() {
+  var matcher = LiveMatcher(required_lists: 2, max_spread: 10, longest_jump: 1000)
+  readings = [(camera, 0), (scale, 2), (camera, glitch), (scale, 35), (camera, 66), (scale, 68)]
+  for (list, time) in readings {
+    _ = matcher.feed(list, time) catch refusal {
+      Console.print("refused: {refusal}")
+      continue  // Promising a wild time would shut every list out.
+    }
+
+    matcher.promise_all(time)
+  }
+
+  // The line really did stop for a minute.
+  matcher.promise_all(60_000)
+  matcher.feed(camera, 60_001)
+  matcher.feed(scale, 60_003)
+
+  for set in matcher.finish().sets {
+    Console.print("frame {set.required[0]} and weighing {set.required[1]}")
+  }
+}
+```
+```text
+refused: the reading for required list 0 is too far ahead of its clock, 2
+frame 0 and weighing 0
+frame 1 and weighing 2
+frame 2 and weighing 3
+```
+Promises aren't limited, so after a true gap, promise and feed again. Until you do, that list's readings are refused. The one limit serves every list, so make it longer than the slowest device's usual gap. A wild time that's within it is accepted, and that list's readings are too early until they catch up.
+
+A list whose clock is still the least Int, as it is at the start, has no limit. Nor has a run that gives no longest jump. **So a wild first reading still shuts its list out, and so does a wild promise.** If you know when the run starts, promise that time first, and the first readings are limited too.
+
+A negative longest jump fails with `:negative_jump`, unless the start has another fault too. A program that gives no longest jump gets neither refusal, but a `match` on every case of `InputError` or `FeedError` needs an arm for each.
 
 ## Allowing for a device's delay
 If a device stamps its readings late, give its list a *delay*, in the unit of the times. It's negative for a device that stamps early, and 0 for a list that's given none. Here a scale stamps each weighing 80 ms after the camera sees the part.
@@ -226,6 +270,7 @@ These hold for every input, with any delays, and go by corrected times unless th
 
 **A live run**
 - A start, a reading or a promise is refused if it has one of the faults named above, and never otherwise. The refusal names the true fault, list and stamped clock. A refused reading or promise changes nothing.
+- With a longest jump, no reading moves a clock by more than that, unless the clock was still the least Int. A reading is only called too far ahead, and a longest jump negative, if nothing else is wrong.
 - An accepted reading gets its list's next index. Clocks move only as described above, and taking doesn't change them.
 - Each set that's handed out has an accepted reading from each required list, and at most one from each optional list. Each is at or after the set's `earliest`, by no more than its `spread`, and that's never more than allowed.
 - Successive sets move forward in every list, even from one take to the next, so no reading is in two sets.
@@ -235,7 +280,7 @@ These hold for every input, with any delays, and go by corrected times unless th
 - A live run's sets are proved valid, but not that it finds them all or accounts for every reading. It's only tested that it gives the same sets, leftovers and figures as `form_sets`, gives them as soon as they're ready, and counts what it holds. It isn't proved never to panic.
 - Tightness and closeness are proved of one set or attachment at a time. Moving several at once might make them far tighter, as when [a long run of sets is a frame out](#how-it-matches).
 - An optional list doesn't make way for a later one, so the total of all the lists' attachments may not be the greatest possible.
-- The proofs don't say which of two equally close attachments is made, or which fault is named if an input has several, except that a delay's comes last.
+- The proofs don't say which of two equally close attachments is made, or which fault is named if an input has several, except as they say above of delays and jumps.
 - They don't cover printed words, time or memory.
 
 ### In your own program
@@ -247,7 +292,7 @@ Your first release proves the package again, which takes about a minute. Your ow
 - The examples above, which test/readme.sh runs and releases in a new project, the figures for the three cameras, and the demo's output.
 - That another project can prove its own claims from these, which test/importer.sh tries.
 - The time taken. test/large.stet runs millions of items in awkward shapes, and fails if one takes over a minute. The memory that `form_sets` uses isn't tested.
-- That a live run adds up to the answer of `form_sets`, keeps back nothing that's ready and counts what it holds. Random runs, with delays and without, mix readings, promises, refusals and takes. After each take they're compared with `form_sets`, and with a search of every possible set for the last break.
+- That a live run adds up to the answer of `form_sets`, keeps back nothing that's ready and counts what it holds. Random runs, with and without delays and a longest jump, mix readings, promises, refusals and takes. After each take they're compared with `form_sets`, and with a search of every possible set for the last break.
 - A live run's time and memory. test/large_live.stet and test/large_live_wide.stet feed ten hours of readings in six shapes, and allow each a minute. The first allows 1 MB to four that have breaks, one with a stopped camera and one with a late scale, and five times the time of `form_sets` to three cameras and a scale.
 - That a backlog doesn't slow later previews. test/large_previews.stet times them after two kinds of hour-long backlog. In random runs with other kinds too, a preview may allocate at most twice what it would in a new run that holds the same readings.
 

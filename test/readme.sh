@@ -19,8 +19,8 @@ cd "$project"
 cp "$package/package.stet" .
 stet add "$package" local/timesets
 
-# The first example makes one call, the second is a live run, and the third has a delay.
-for example in 1 2 3; do
+examples=$(grep -c '^```stet$' "$package/README.md")
+for example in $(seq "$examples"); do
   block stet $example > main.stet
   block text $example > expected.txt
   test -s expected.txt
