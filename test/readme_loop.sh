@@ -1,5 +1,5 @@
 #!/bin/sh
-# Cuts a live loop out of README.md, and tests it on other readings than those that it's shown with.
+# Cuts the live loops out of README.md, and tests them on other readings than the ones it shows.
 set -eu
 
 package=$PWD
@@ -35,8 +35,9 @@ cd "$project"
 cp "$package/package.stet" .
 stet add "$package" local/timesets
 
-cat > loops.stet <<'END'
-import local/timesets { Leftover, ListId, LiveMatcher, Matching, Ready, TimeSet }
+cat > loops.tests <<'END'
+import local/timesets { Leftover, ListId, LiveMatcher, Matching, Ready, TimeSet, form_sets }
+import random
 
 data Line { required_lists: Size, optional_lists: Size, max_spread: Int, delays: Map<ListId, Int> }
 data Outcome { shown: Ready, rest: Matching }
@@ -60,7 +61,54 @@ test "a device that stamps ahead and delivers at once costs no reading" {
   expect (shown.sets + rest.sets).map(set => set.required) == [[0, 0], [1, 1], [2, 2]]
   expect shown.leftovers.is_empty() and rest.leftovers.is_empty()
 }
+
+fn random_line(edit rng: random.Rng) -> Line {
+  (required_lists, optional_lists) = (1 + rng.below(3), rng.below(3))
+  var line = Line { required_lists, optional_lists, max_spread: rng.below(12), delays: Map() }
+  for list in line.lists() {
+    if rng.below(3) > 0 { line.delays[list] = rng.below(201) - 100 }
+  }
+
+  line
+}
+
+// The readings of random lists, at times that never go back. The last comes long after the others.
+fn random_readings(line: Line, edit rng: random.Rng) -> List<(ListId, Int)> {
+  lists = line.lists()
+  var time = -50
+  List.filled_by(40, at => {
+    time += if at == 39 { 1000 } else { rng.below(8) }
+    (lists[rng.below(lists.size)], time)
+  })
+}
+
+// The loop lost no reading, and no quiet list kept it from showing all but the last.
+fn check(line: Line, readings: [(ListId, Int)], outcome: Outcome) {
+  times = line.lists().map(list => readings.filter(it => it.0 == list).map(it => it.1))
+  (required, optional) = (times[..line.required_lists], times[line.required_lists..])
+  whole = form_sets(required, line.max_spread, optional, line.delays)
+  Outcome { shown, rest } = outcome
+  expect shown.sets + rest.sets == whole.sets
+  expect Set.of(shown.leftovers + rest.leftovers) == Set.of(whole.leftovers)
+  expect rest.sets.size + rest.leftovers.size == 1
+}
+
+test "the first loop suits any readings that arrive in stamped order" (seed: u64) {
+  var rng = random.new(seed)
+  line = random_line(edit rng)
+  readings = random_readings(line, edit rng)
+  check(line, readings, in_stamped_order(line, readings))
+}
+
+test "the last loop suits any that arrive in corrected order" (seed: u64) {
+  var rng = random.new(seed)
+  line = random_line(edit rng)
+  readings = random_readings(line, edit rng)
+    .map(((list, time)) => (list, time + (line.delays.get(list) else 0)))
+  check(line, readings, in_corrected_order(line, readings))
+}
 END
 
-runner in_corrected_order last >> loops.stet
-stet test --thorough loops.stet
+runner in_stamped_order first >> loops.tests
+runner in_corrected_order last >> loops.tests
+stet test --thorough loops.tests
