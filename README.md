@@ -114,7 +114,7 @@ fn main() {
   for (list, time) in readings {
     matcher.feed(list, time)
 
-    // These arrive in time order, so no list can still have an earlier one.
+    // These arrive in order of their stamps, so no list can still have an earlier one.
     matcher.promise_all(time)
     ready = matcher.take_ready()
     show("at {time}", ready.sets, ready.leftovers)
@@ -136,6 +136,7 @@ refused: required list 1 can't have a reading before 133
 1 held, and sets lost so far: [0, 3]
 at the end: required list 0, item 4 is left over
 ```
+**This loop is only safe if readings arrive in order of their stamped times, across all the lists.** Otherwise its promise is false, and a good reading is refused as too early. If a device stamps ahead but delivers at once, use [the loop for corrected order](#promising-with-delays). If you know neither order, promise each list only what you know of its own device.
 
 | Call | What it does |
 |-|-|
@@ -238,6 +239,54 @@ A reading's *corrected* time is its stamped time less its list's delay. Indexes 
 
 A delay for a list that doesn't exist fails with `:no_list_for_delay(list)`, unless the input has one of the faults above too. A corrected time has to fit in an Int. If one doesn't, `form_sets` fails with `:out_of_range(list, index)`, and `feed` fails with `:out_of_range(list)` and changes nothing. A program that gives no delays never gets these, but a `match` on every case of `InputError` or `FeedError` needs arms for them.
 
+### Promising with delays
+Promises are in stamped time, so what you can promise depends on the order that readings arrive in.
+- If each device delivers as late as it stamps, they arrive in stamped order, and [the first loop](#matching-readings-as-they-arrive) is safe. The one below isn't, since it would promise away readings that are still on their way.
+- If the devices deliver at once and only their stamps are off, they arrive in corrected order. Then `promise_all(time)` would give one device another's stamp, and lose its next readings. Promise each list the stamp that its own device would give that moment, as below.
+
+```stet
+import local/timesets { Leftover, ListId, LiveMatcher, TimeSet }
+
+const camera = ListId.required(0)
+const scale = ListId.required(1)
+
+fn show(moment: Str, sets: [TimeSet], leftovers: [Leftover]) {
+  for set in sets {
+    Console.print("{moment}: frame {set.required[0]} and weighing {set.required[1]}")
+  }
+
+  for leftover in leftovers {
+    Console.print("{moment}: {leftover.list}, item {leftover.index} is left over")
+  }
+}
+
+fn main() {
+  lists = [camera, scale]  // Every list, including any that's optional.
+  delays = Map.of_pairs([(scale, 80)])
+  var matcher = LiveMatcher(required_lists: 2, max_spread: 10, delays: delays)
+  readings = [(camera, 0), (scale, 80), (camera, 33), (scale, 113), (camera, 66), (scale, 146)]
+
+  for (list, time) in readings {
+    matcher.feed(list, time)
+
+    // These arrive in corrected order, so no list can still have an earlier corrected time.
+    now = time - (delays.get(list) else 0)
+    for other in lists { matcher.promise(other, now + (delays.get(other) else 0)) }
+
+    ready = matcher.take_ready()
+    show("at {now}", ready.sets, ready.leftovers)
+  }
+
+  rest = matcher.finish()
+  show("at the end", rest.sets, rest.leftovers)
+}
+```
+```text
+at 33: frame 0 and weighing 0
+at 66: frame 1 and weighing 1
+at the end: frame 2 and weighing 2
+```
+
 ## What's proved
 These hold for every input, with any delays, and go by corrected times unless they say otherwise. The last group is about a `LiveMatcher`, and the others are proved only of `form_sets`. The claims are in timesets.stet, proved.stet and live/matcher.stet, and the files whose names end in rules.stet define their terms.
 
@@ -290,6 +339,7 @@ Your first release proves the package again, which takes about a minute. Your ow
 - The words that each reason and refusal prints as.
 - Which of two equally close times is attached, and which of several faults is named.
 - The examples above, which test/readme.sh runs and releases in a new project, the figures for the three cameras, and the demo's output.
+- That the loops for stamped and for corrected order lose no reading. test/readme_loop.sh cuts them out of this file, and runs them on random readings and delays.
 - That another project can prove its own claims from these, which test/importer.sh tries.
 - The time taken. test/large.stet runs millions of items in awkward shapes, and fails if one takes over a minute. The memory that `form_sets` uses isn't tested.
 - That a live run adds up to the answer of `form_sets`, keeps back nothing that's ready and counts what it holds. Random runs, with and without delays and a longest jump, mix readings, promises, refusals and takes. After each take they're compared with `form_sets`, and with a search of every possible set for the last break.
