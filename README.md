@@ -121,7 +121,7 @@ fn main() {
   }
 
   _ = matcher.feed(scale, 120) catch refusal { Console.print("refused: {refusal}") }
-  Console.print("{matcher.held()} held, and sets lost so far: {matcher.preview().sets_lost}")
+  Console.print("{matcher.held()} held, and sets lost if it ended now: {matcher.preview().sets_lost}")
 
   rest = matcher.finish()
   show("at the end", rest.sets, rest.leftovers)
@@ -133,7 +133,7 @@ at 66: frame 1 and weighing 0
 at 95: required list 0, item 2 is left over
 at 133: frame 3 and weighing 1
 refused: required list 1 can't have a reading before 133
-1 held, and sets lost so far: [0, 3]
+1 held, and sets lost if it ended now: [0, 3]
 at the end: required list 0, item 4 is left over
 ```
 **This loop is only safe if readings arrive in order of their stamped times, across all the lists.** Otherwise its promise is false, and a good reading is refused as too early. If a device stamps ahead but delivers at once, use [the loop for corrected order](#promising-with-delays). If you know neither order, promise each list only what you know of its own device.
@@ -149,6 +149,8 @@ at the end: required list 0, item 4 is left over
 | `finish()` | Returns what wasn't taken, with the `holdups`, `sets_lost` and `bottleneck` of the whole run. A program that uses the matcher afterwards doesn't compile. |
 
 A list's *clock* is the latest time fed or promised for it, and never moves back. A reading before it fails with `:too_early(list, clock)`. A reading or promise for a list that doesn't exist fails with `:no_such_list(list)`. Neither changes anything, so you can go on.
+
+**A preview's leftovers and figures aren't final.** It's what finishing now would give, so readings whose partners are still to come count as left over, and a device that's only late is blamed for them. Its `sets_lost` and `holdups` can fall again, and its `bottleneck` can change or go. If two devices read together every 33 ms and one delivers 2,000 ms late, a preview says that it costs about 60 sets, even with that delay given, though none is ever lost.
 
 ### When things are ready
 A *possible set* is one reading from each required list, with any optional ones, all within the spread. A time is a *break* if no possible set has one member at or before it and another after it. Once every list's clock is more than the spread past a break, every set up to that break is ready. So is every leftover that's at least the spread before it. Optional lists' clocks count too, so keep promising for any device that's slow or has stopped.

@@ -215,6 +215,8 @@ fn LiveMatcher.slowest_clock(self) -> i128 {
 pub fn LiveMatcher.held(self) -> Int { @lanes.sum(lane => lane.times.size) + @pending.count() }
 
 // Returns what `finish` would, and lets the run go on. Its time depends on what's held now.
+//
+// Readings whose partners are still to come count as left over, so its figures can fall again.
 pub fn LiveMatcher.preview(self) -> Matching {
   claim terminates
   claim @could_form(result.sets)

@@ -236,6 +236,19 @@ test "a promise is as stamped, so a late device's reading is waited for" {
   expect members(matcher.take_ready().sets) == [[0, 0]]
 }
 
+test "a preview counts readings whose partners are still to come, so its figures can fall" {
+  var matcher = LiveMatcher(2, 10, delays: Map.of_pairs([(b, 80)]))
+  feed_all(edit matcher, [(a, 0), (a, 33), (a, 66), (b, 80)])
+  so_far = matcher.preview()
+  expect so_far.leftovers == [unpartnered(1, 33), unpartnered(2, 66)]
+  expect so_far.holdups == [0, 2] and so_far.sets_lost == [0, 2] and so_far.bottleneck == 1
+
+  feed_all(edit matcher, [(b, 113), (b, 146)])
+  matching = matcher.finish()
+  expect members(matching.sets) == [[0, 0], [1, 1], [2, 2]]
+  expect matching.holdups == [0, 0] and matching.sets_lost == [0, 0] and matching.bottleneck is none
+}
+
 test "a reading whose corrected time doesn't fit in an Int is refused, and the run goes on" {
   (lowest, highest) = (Int.min_value(), Int.max_value())
   var matcher = LiveMatcher(1, 0, 1, Map.of_pairs([(a, -1), (t, 1)]))
