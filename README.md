@@ -43,6 +43,7 @@ You pass the items' times, and get back their indexes. A time is any Int, in one
 1. It forms as many sets as the required lists allow. The number comes before tightness, so it prefers two loose sets to one exact one. Allow no more spread than you can really accept.
 2. It makes each set as tight as the sets beside it allow, and never loosens one to help others. So if the spread lets a reading pair with the wrong frame, one mistimed reading can leave a long run of sets a frame out.
 3. It attaches each optional list, in the order given, to as many sets as have room for it within the spread. Each item goes as close to a set's middle as its neighbors allow. Optional items count toward the spread, and a list never makes way for one that's passed after it.
+4. The number of attachments comes before closeness too. So if the spread lets an optional reading reach the wrong frame's set, one stray reading can put every attachment a frame out. With frames at 0, 33, 66 and 99 and a spread of 33, optional readings at 33, 66 and 99 attach exactly. Add one at 115, and each moves to the frame before to make room for it. With a spread of 32 they stay. Keep the spread below the time between frames, less however far a reading can be from its own.
 
 The time taken grows about in step with the number of items, however wide the spread, and with the number of lists. Ten hours of three cameras and a scale, 4.7 million items, takes about 4 seconds. A hundred lists of 3,000 items that never match take from 1 to 7.
 
@@ -329,7 +330,7 @@ These hold for every input, with any delays, and go by corrected times unless th
 
 ### Where the proofs stop
 - A live run's sets are proved valid, but not that it finds them all or accounts for every reading. It's only tested that it gives the same sets, leftovers and figures as `form_sets`, gives them as soon as they're ready, and counts what it holds. It isn't proved never to panic.
-- Tightness and closeness are proved of one set or attachment at a time. Moving several at once might make them far tighter, as when [a long run of sets is a frame out](#how-it-matches).
+- Tightness and closeness are proved of one set or attachment at a time. Moving several at once might make them far tighter, as when [a long run of sets or attachments is a frame out](#how-it-matches).
 - An optional list doesn't make way for a later one, so the total of all the lists' attachments may not be the greatest possible.
 - The proofs don't say which of two equally close attachments is made, or which fault is named if an input has several, except as they say above of delays and jumps.
 - They don't cover printed words, time or memory.

@@ -35,6 +35,16 @@ test "two loose attachments are better than one exact one" {
   expect attached([[0, 5]], 5, [[5, 10]]) == [[0], [1]]
 }
 
+test "one stray item moves every attachment a frame, if the spread reaches that far" {
+  frames: List<Int> = [0, 33, 66, 99]
+  expect attached([frames], 33, [[33, 66, 99]]) == [[none], [0], [1], [2]]
+  expect attached([frames], 33, [[33, 66, 99, 115]]) == [[0], [1], [2], [3]]
+
+  narrower = form_sets([frames], 32, [[33, 66, 99, 115]])
+  expect narrower.sets.map(set => set.optional) == [[none], [0], [1], [2]]
+  expect narrower.leftovers.map(item => (item.list, item.index)) == [(:optional(0), 3)]
+}
+
 test "of two optional items that don't fit together, the first list's is attached" {
   expect attached([[10]], 5, [[6], [14]]) == [[0, none]]
   expect attached([[10]], 5, [[14], [6]]) == [[0, none]]
