@@ -56,6 +56,13 @@ test "so does a tie at 0, and then to the first" {
   expect matching.holdups == [0, 3, 3] and matching.bottleneck == 1
 }
 
+test "a healthy list can be named when two others stop together" {
+  matching = form_sets([[0, 10, 20, 30], [0, 10], [0, 10], [0, 20]], 2)
+  expect matching.sets.map(set => set.required) == [[0, 0, 0, 0]]
+  expect matching.sets_lost == [0, 0, 0, 1]
+  expect matching.holdups == [0, 3, 3, 4] and matching.bottleneck == 3
+}
+
 test "the shortest list is named when all the items have one time" {
   expect form_sets([[5, 5, 5], [5, 5], [5]], 0).bottleneck == 2
 }

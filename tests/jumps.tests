@@ -41,6 +41,29 @@ test "a jump goes by stamped times, and a promise bridges a true gap" {
   expect matcher.feed(a, 50_400) == 2
 }
 
+test "a wild time within the longest jump is accepted, and earlier readings are then refused" {
+  var matcher = LiveMatcher(1, 10, longest_jump: 1000)
+  matcher.feed(a, 0)
+  expect matcher.feed(a, 900) == 1
+  expect matcher.feed(a, 33) fails :too_early(:required(0), 900)
+  expect matcher.feed(a, 899) fails :too_early(:required(0), 900)
+  expect matcher.feed(a, 900) == 2
+}
+
+test "a jump is measured from the list's own clock, however far the others have come" {
+  var matcher = LiveMatcher(2, 10, longest_jump: 1000)
+  for (list, time) in [(a, 0), (b, 0), (a, 900), (a, 1800)] { matcher.feed(list, time) }
+
+  expect matcher.feed(b, 1800) fails :too_far_ahead(:required(1), 0)
+  expect matcher.feed(b, 1801) fails :too_far_ahead(:required(1), 0)
+  matcher.promise(b, 1800)
+  expect matcher.feed(b, 1801) == 1
+
+  matching = matcher.finish()
+  expect matching.sets.map(set => set.required) == [[0, 0], [2, 1]]
+  expect matching.leftovers == [Leftover { list: a, index: 1, time: 900, reason: :no_partner(1) }]
+}
+
 test "a promise limits a list's first reading, even an optional list's" {
   var matcher = LiveMatcher(1, 10, optional_lists: 1, longest_jump: 0)
   matcher.promise_all(100)

@@ -44,6 +44,15 @@ test "a refused reading or promise changes nothing, and the run goes on" {
   expect matching.sets.map(set => set.earliest) == [10, 10, 20] and matching.leftovers.is_empty()
 }
 
+test "readings that are sent twice count twice" {
+  var matcher = LiveMatcher(2, 10)
+  feed_all(edit matcher, [(a, 0), (b, 2), (a, 0), (b, 2)])
+
+  matching = matcher.finish()
+  expect members(matching.sets) == [[0, 0], [1, 1]] and matching.leftovers.is_empty()
+  expect matching.sets.all(set => set.earliest == 0 and set.spread == 2)
+}
+
 test "a required list that doesn't exist isn't taken for an optional one" {
   var matcher = LiveMatcher(1, 0, optional_lists: 1)
   expect matcher.feed(b, 0) fails :no_such_list(:required(1))
@@ -163,6 +172,34 @@ test "a set waits for the optional lists too" {
     == [TimeSet { required: [0, 0], optional: [0], earliest: 0, spread: 2 }]
   expect matcher.finish().sets
     == [TimeSet { required: [1, 1], optional: [none], earliest: 100, spread: 1 }]
+}
+
+fn take_at(edit matcher: LiveMatcher, time: Int) -> Ready {
+  matcher.promise_all(time)
+  matcher.take_ready()
+}
+
+const lone_temperature = Leftover { list: t, index: 0, time: 100, reason: :no_set_in_reach }
+
+test "an optional leftover is ready one spread sooner than a required one" {
+  var matcher = LiveMatcher(2, 10, optional_lists: 1)
+  feed_all(edit matcher, [(a, 100), (t, 100)])
+  expect take_at(edit matcher, 110) == nothing
+  expect take_at(edit matcher, 111) == Ready { sets: [], leftovers: [lone_temperature] }
+  expect matcher.held() == 1
+
+  expect take_at(edit matcher, 120) == nothing
+  expect take_at(edit matcher, 121) == Ready { sets: [], leftovers: [unpartnered(0, 100)] }
+  expect matcher.held() == 0
+}
+
+test "a late optional list is waited for by its corrected clock, and its leftover is as stamped" {
+  var matcher = LiveMatcher(1, 10, optional_lists: 1, delays: Map.of_pairs([(t, 50)]))
+  feed_all(edit matcher, [(a, 100), (t, 100), (t, 148)])
+  expect take_at(edit matcher, 160) == Ready { sets: [], leftovers: [lone_temperature] }
+
+  set = TimeSet { required: [0], optional: [1], earliest: 98, spread: 2 }
+  expect take_at(edit matcher, 161) == Ready { sets: [set], leftovers: [] }
 }
 
 test "a break is found with the widest spread, between the ends of the Ints" {

@@ -1,5 +1,5 @@
 import random
-import timesets { TimeSet, form_sets }
+import timesets { Leftover, TimeSet, form_sets }
 import ./model { OptionalLists, RequiredLists, Spread }
 
 fn attached(required: [List<Int>], max_spread: Int, optional: [List<Int>]) -> List<List<Size?>> {
@@ -53,6 +53,15 @@ test "of two optional items that don't fit together, the first list's is attache
 test "a list doesn't make way for a later one, even with an item that's just as close" {
   expect attached([[10]], 5, [[6, 14], [6]]) == [[1, none]]
   expect attached([[10]], 5, [[6], [6, 14]]) == [[0, 0]]
+}
+
+test "a tie between required items is settled without the optional lists, and can cost an item" {
+  matching = form_sets([[0, 10], [5]], 10, optional: [[-3]])
+  expect matching.sets == [TimeSet { required: [1, 0], optional: [none], earliest: 5, spread: 5 }]
+  expect matching.leftovers == [
+    Leftover { list: :required(0), index: 0, time: 0, reason: :partners_taken(1) },
+    Leftover { list: :optional(0), index: 0, time: -3, reason: :no_set_in_reach },
+  ]
 }
 
 test "optional times can be as far apart as Ints allow" {
