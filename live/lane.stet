@@ -51,14 +51,15 @@ pub fn Lane.would_jump(self, time: Int, longest_jump: Int) -> Bool {
   @clock != Int.min_value() and i128(time) - @clock > longest_jump
 }
 
-// Takes a stamped time, and returns the reading's index. If its corrected time doesn't fit in an
-// Int, this returns none and changes nothing.
-pub fn Lane.add(edit self, time: Int) -> Size? {
-  proved require time >= @clock
+// Whether a stamped time still fits in an Int once it's corrected.
+pub fn Lane.can_correct(self, time: Int) -> Bool { time.checked_sub(@delay) is not none }
 
-  corrected = try time.checked_sub(@delay)
+// Takes a stamped time, and returns the reading's index.
+pub fn Lane.add(edit self, time: Int) -> Size {
+  proved require time >= @clock and @can_correct(time)
+
   @clock = time
-  @times.push_back(corrected)
+  @times.push_back(time - @delay)
   @matched + @times.size - 1
 }
 

@@ -134,12 +134,15 @@ pub fn LiveMatcher.feed(edit self, list: ListId, time: Int) -> ignorable Size fa
 
   edit lane = @lanes[@position_of(list)]
   if time < lane.clock { fail :too_early(list, lane.clock) }
+
+  // This comes before the jump, so that promising and feeding again works for any reading that's
+  // called too far ahead.
+  if not lane.can_correct(time) { fail :out_of_range(list) }
   if @longest_jump is some(jump) and lane.would_jump(time, jump) {
-    if time.checked_sub(lane.delay) is none { fail :out_of_range(list) }
     fail :too_far_ahead(list, lane.clock)
   }
 
-  lane.add(time) else fail :out_of_range(list)
+  lane.add(time)
 }
 
 // Promises that a list has no more readings before this time. It may still have some at that time.
@@ -221,6 +224,13 @@ pub fn LiveMatcher.preview(self) -> Matching {
   claim terminates
   claim @could_form(result.sets)
 
+  @compact_copy().finish()
+}
+
+// Copies just what's held. The queues in `lanes` and `pending` keep the room that their largest
+// backlog needed, and a plain copy of them would take time for all of it. Each field is written out
+// because a unique type can't be built with `..self`.
+fn LiveMatcher.compact_copy(self) -> LiveMatcher {
   LiveMatcher {
     max_spread: @max_spread,
     longest_jump: @longest_jump,
@@ -230,7 +240,7 @@ pub fn LiveMatcher.preview(self) -> Matching {
     sweep: @sweep,
     pending: @pending.compact_copy(),
     sets_formed: @sets_formed,
-  }.finish()
+  }
 }
 
 // Ends the run, and returns the sets and leftovers that weren't taken, with the figures for the
