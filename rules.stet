@@ -14,6 +14,10 @@ pub spec fn all_ascending(lists: [List<Int>]) -> Bool {
   every list in 0..lists.size { is_ascending(lists[list]) }
 }
 
+pub spec fn is_acceptable(required: [List<Int>], max_spread: Int, optional: [List<Int>]) -> Bool {
+  required.size > 0 and max_spread >= 0 and all_ascending(required) and all_ascending(optional)
+}
+
 pub spec fn steps_back_at(lists: [List<Int>], list: Int, index: Int) -> Bool {
   0 <= list < lists.size
     and 0 < index < lists[list].size

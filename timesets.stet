@@ -16,23 +16,17 @@ import ./delay_rules {
   is_out_of_range,
 }
 import ./live/matcher
-import ./matching/assemble { with_optional_items }
 import ./matching/delays {
   check_delays, correct_optional, correct_required, restamp, restamping_keeps_accounts,
   stamped_times_are_ints,
 }
-import ./matching/earliest { earliest_sets }
-import ./matching/holdups { count_holdups, find_bottleneck }
-import ./matching/leftovers { optional_leftovers, required_leftovers, spare_times }
-import ./matching/no_more_sets { spare_items_form_no_set }
-import ./matching/picks { Picks, spans_of }
-import ./matching/sets_lost { count_sets_lost }
-import ./matching/tighten { tightened }
+import ./matching/input { check_input }
+import ./matching/steps { match_times }
 import ./rules {
-  accounts_for, all_ascending, are_holdups, are_latest_of_ties, are_listed_in_order, are_sets_lost,
-  are_tight, are_valid, has_no_set, is_a_list, is_ascending, is_bottleneck, is_measured,
-  is_most_possible, is_required_reason, moves_forward, optional_column, required_column,
-  required_members, spare_lists, steps_back_at,
+  accounts_for, are_holdups, are_latest_of_ties, are_listed_in_order, are_sets_lost, are_tight,
+  are_valid, has_no_set, is_a_list, is_acceptable, is_bottleneck, is_measured, is_most_possible,
+  is_required_reason, moves_forward, optional_column, required_column, required_members,
+  spare_lists, steps_back_at,
 }
 
 // The items that were matched for one moment.
@@ -350,69 +344,4 @@ pub fn form_sets(
     required, optional, delays, matching.sets, before, matching.leftovers,
   )
   matching
-}
-
-// Its lists have corrected times, and so do the leftovers that it returns.
-fn match_times(required: [List<Int>], max_spread: Int, optional: [List<Int>]) -> Matching {
-  proved require is_acceptable(required, max_spread, optional)
-
-  picks = choose_members(required, max_spread)
-  spans = spans_of(required, picks, proof_only(max_spread))
-  sets = with_optional_items(picks, spans, optional, max_spread)
-  prove spans == required_spans(required, sets)
-  proof required_items_move_forward(required, sets, max_spread)
-
-  spare = spare_times(required, sets)
-  proof spare_items_form_no_set(required, sets, max_spread)
-  leftovers = required_leftovers(required, sets, spare, max_spread)
-    + optional_leftovers(optional, sets, spans, max_spread)
-  holdups = count_holdups(leftovers, spare, max_spread)
-  sets_lost = count_sets_lost(required, sets.size, max_spread)
-  bottleneck = find_bottleneck(leftovers, sets_lost, holdups)
-  Matching { sets, leftovers, holdups, sets_lost, bottleneck }
-}
-
-// This isn't given the optional lists, so they have no say, as proved.stet claims.
-internal fn choose_members(required: [List<Int>], max_spread: Int) -> List<Picks> {
-  proved require required.size > 0 and all_ascending(required)
-
-  tightened(required, earliest_sets(required, max_spread), proof_only(max_spread))
-}
-
-spec fn is_acceptable(required: [List<Int>], max_spread: Int, optional: [List<Int>]) -> Bool {
-  required.size > 0 and max_spread >= 0 and all_ascending(required) and all_ascending(optional)
-}
-
-fn check_input(required: [List<Int>], max_spread: Int, optional: [List<Int>]) fails InputError {
-  claim succeeds == is_acceptable(required, max_spread, optional)
-  claim if fails :no_required_list { required.size == 0 }
-  claim if fails :negative_spread { max_spread < 0 }
-  claim if fails :unsorted(:required(list), index) { steps_back_at(required, list, index) }
-  claim if fails :unsorted(:optional(list), index) { steps_back_at(optional, list, index) }
-  claim never (fails :no_list_for_delay(_) | :out_of_range(_, _) | :negative_jump)
-
-  if required.is_empty() { fail :no_required_list }
-  if max_spread < 0 { fail :negative_spread }
-  for list, times in required {
-    if first_out_of_order(times) is some(index) { fail :unsorted(:required(list), index) }
-  }
-
-  for list, times in optional {
-    if first_out_of_order(times) is some(index) { fail :unsorted(:optional(list), index) }
-  }
-}
-
-fn first_out_of_order(times: [Int]) -> Size? {
-  claim (result is none) == is_ascending(times)
-
-  for index in 1..times.size {
-    if times[index] < times[index - 1] { return index }
-  }
-
-  none
-}
-
-proof fn required_items_move_forward(required: [List<Int>], sets: [TimeSet], max_spread: Int) {
-  require are_valid(required, required_members(sets), max_spread)
-  claim every list in 0..required.size { moves_forward(required_column(sets, list)) }
 }

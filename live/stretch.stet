@@ -4,11 +4,9 @@
 // one moved across a break to tighten it, since there would then be room for one more.
 
 import ../live_rules { are_drawn_from, are_well_formed, member, move_forward_in }
-import ../matching/assemble { with_optional_items }
-import ../matching/leftovers { optional_leftovers }
-import ../matching/picks { spans_of }
+import ../matching/steps { Draw, draw_sets }
 import ../rules { all_ascending, are_valid, moves_forward, optional_column, required_members }
-import ../timesets { Ready, TimeSet, choose_members }
+import ../timesets { Ready, TimeSet }
 import ./pending { Pending }
 
 // Each field has the required lists, and then the optional ones.
@@ -34,31 +32,19 @@ pub fn match_stretch(
 
   claim every list in 0..stretch.lists.size { move_forward_in(result.sets, list) }
 
-  var ready =
-    match_lists(stretch.lists[..required_lists], stretch.lists[required_lists..], max_spread)
-  pass_on(stretch.lists[..required_lists], ready.sets, stretch.first_indexes, edit pending)
-  renumber(edit ready.sets, stretch.first_indexes)
-  for edit leftover in ready.leftovers {
+  (required, optional) = (stretch.lists[..required_lists], stretch.lists[required_lists..])
+  var draw = draw_sets(required, max_spread, optional)
+  proof all_move_forward(required, optional.size, draw.sets, max_spread)
+  prove every list, times in stretch.lists { are_drawn_from(draw.sets, list, times, 0) }
+  pass_on(required, draw.sets, stretch.first_indexes, edit pending)
+  renumber(edit draw.sets, stretch.first_indexes)
+  for edit leftover in draw.optional_leftovers {
     if leftover.list is :optional(list) {
       leftover.index += stretch.first_indexes[required_lists + list]
     }
   }
 
-  ready
-}
-
-fn match_lists(required: [List<Int>], optional: [List<Int>], max_spread: Int) -> Ready {
-  proved require required.size > 0 and all_ascending(required) and all_ascending(optional)
-  claim are_well_formed(result.sets, required.size, required.size + optional.size, max_spread)
-  claim every list, times in required + optional { are_drawn_from(result.sets, list, times, 0) }
-  claim every list in 0..required.size + optional.size { move_forward_in(result.sets, list) }
-
-  picks = choose_members(required, max_spread)
-  spans = spans_of(required, picks, proof_only(max_spread))
-  sets = with_optional_items(picks, spans, optional, max_spread)
-  proof all_move_forward(required, optional.size, sets, max_spread)
-  leftovers = optional_leftovers(optional, sets, spans, max_spread)
-  Ready { sets, leftovers }
+  Ready { sets: draw.sets, leftovers: draw.optional_leftovers }
 }
 
 fn pass_on(required: [List<Int>], sets: [TimeSet], first_indexes: [Size], edit pending: Pending) {
