@@ -1,4 +1,4 @@
-// One list of a live run: its clock, and its readings that haven't been matched yet.
+// One list of a live run: its clock, and its readings until they're cut off for matching.
 
 import ../rules { is_ascending }
 import ./queues { compact_copy }
@@ -10,8 +10,8 @@ pub type Lane {
   pub readonly clock: Int = Int.min_value(),
   // These are corrected, so nothing that matches them has to know about delays.
   pub readonly times: Deque<Int> = Deque(),
-  // How many came before those, and so the index of the first.
-  pub readonly matched: Size = 0,
+  // The index of the first of those. Each earlier reading has been cut off, and may be in no set.
+  pub readonly first_index: Size = 0,
   // The sweep has left the times before `window_start`, and hasn't reached those from `window_end`.
   window_start: Size = 0,
   window_end: Size = 0,
@@ -25,11 +25,11 @@ pub fn Lane.new(delay: Int = 0) -> Lane { Lane { delay } }
 
 pub fn Lane.compact_copy(self) -> Lane { Lane { ..self, times: compact_copy(@times) } }
 
-pub spec fn Lane.accepted(self) -> Int { @matched + @times.size }
+pub spec fn Lane.accepted(self) -> Int { @first_index + @times.size }
 
-// The corrected time of the reading with this index, if it has been accepted and not yet matched.
+// The corrected time of the reading with this index, if it's still in the lane.
 pub spec fn Lane.time_of(self, index: Int) -> Int? {
-  if @matched <= index < @accepted() { @times[index - @matched] } else { none }
+  if @first_index <= index < @accepted() { @times[index - @first_index] } else { none }
 }
 
 // The lane is as it was before, apart from its window and any readings that have been cut off.
@@ -37,8 +37,10 @@ pub spec fn Lane.continues(self, before: Lane) -> Bool {
   @clock == before.clock
     and @delay == before.delay
     and @accepted() == before.accepted()
-    and @matched >= before.matched
-    and every at in 0..@times.size { @times[at] == before.times[@matched - before.matched + at] }
+    and @first_index >= before.first_index
+    and every at in 0..@times.size {
+      @times[at] == before.times[@first_index - before.first_index + at]
+    }
 }
 
 pub spec fn all_continue(lanes: [Lane], before: [Lane]) -> Bool {
@@ -60,7 +62,7 @@ pub fn Lane.add(edit self, time: Int) -> Size {
 
   @clock = time
   @times.push_back(time - @delay)
-  @matched + @times.size - 1
+  @first_index + @times.size - 1
 }
 
 pub fn Lane.promise(edit self, time: Int) { @clock = max(@clock, time) }
@@ -94,7 +96,7 @@ pub fn Lane.has_reading_by(self, last_break: i128) -> Bool {
 // Removes and returns the times up to a break that the sweep has found.
 pub fn Lane.cut(edit self, last_break: i128) -> List<Int> {
   claim is_ascending(result) and @continues(old self)
-  claim @matched == old @matched + result.size
+  claim @first_index == old @first_index + result.size
   claim every at in 0..result.size { result[at] == (old @times)[at] }
 
   var count: Size = 0
@@ -103,7 +105,7 @@ pub fn Lane.cut(edit self, last_break: i128) -> List<Int> {
   cut = List.filled_by(count, index => @times[index])
   @window_start -= count
   @window_end -= count
-  @matched += count
+  @first_index += count
   drop_first(edit @times, count)
   cut
 }

@@ -8,7 +8,7 @@ import ../rules { is_a_list }
 import ../timesets { FeedError, InputError, ListId, Matching, Ready, TimeSet }
 import ./lane { Lane, all_continue }
 import ./pending { Pending }
-import ./stretch { Stretch, match_stretch }
+import ./stretch { MatchedStretch, Stretch, match_stretch }
 import ./sweep { Sweep }
 
 // It's unique so that `finish` uses it up, and feeding it afterwards doesn't compile.
@@ -183,7 +183,7 @@ pub fn LiveMatcher.promise_all(edit self, time: Int) {
 pub fn LiveMatcher.take_ready(edit self) -> Ready {
   claim terminates
 
-  // The sets are made of readings that were unmatched. Those no longer are, so none comes again.
+  // The sets are made of readings from the lanes. Those have been cut off, so none comes again.
   claim (old self).could_form(result.sets)
   claim are_used_up(result.sets, @lanes) and all_continue(@lanes, old @lanes)
 
@@ -252,7 +252,9 @@ pub fn LiveMatcher.finish(take self) -> Matching {
   // With no more to come, there's a break a whole spread after every reading.
   Ready { sets, leftovers } = @hand_out(i128(Int.max_value()) + @max_spread)
   (holdups, sets_lost) = (@pending.holdups, @sweep.tally.sets_lost(@sets_formed))
-  is_any_left = @lanes[..@required_lists].any(lane => lane.matched > @sets_formed)
+
+  // The lanes are empty now, so each one's first index counts all of its list's readings.
+  is_any_left = @lanes[..@required_lists].any(lane => lane.first_index > @sets_formed)
   bottleneck = if is_any_left { some(worst_list(sets_lost, holdups)) } else { none }
   Matching { sets, leftovers, holdups, sets_lost, bottleneck }
 }
@@ -264,24 +266,24 @@ fn LiveMatcher.hand_out(edit self, horizon: i128) -> Ready {
   claim all_continue(@lanes, old @lanes)
 
   @sweep.advance(edit @lanes, horizon)
-  Ready { sets, leftovers } = @match_up_to(@sweep.last_break)
+  MatchedStretch { sets, optional_leftovers } = @match_up_to(@sweep.last_break)
   @sets_formed += sets.size
-  var unused = @pending.release(@sweep.last_break, @max_spread) + leftovers
-  if not @delays.is_empty() { restamp(edit unused, @delays) }
-  Ready { sets, leftovers: unused }
+  var leftovers = @pending.release(@sweep.last_break, @max_spread) + optional_leftovers
+  if not @delays.is_empty() { restamp(edit leftovers, @delays) }
+  Ready { sets, leftovers }
 }
 
-// Returns the sets and the optional leftovers.
-fn LiveMatcher.match_up_to(edit self, last_break: i128) -> Ready {
+// Cuts the readings up to a break from the lanes, and matches them.
+fn LiveMatcher.match_up_to(edit self, last_break: i128) -> MatchedStretch {
   claim (old self).could_form(result.sets) and are_used_up(result.sets, @lanes)
   claim all_continue(@lanes, old @lanes)
 
   // Most takes have nothing new to match, and matching nothing would still allocate.
   if not @lanes.any(lane => lane.has_reading_by(last_break)) {
-    return Ready { sets: [], leftovers: [] }
+    return MatchedStretch { sets: [], optional_leftovers: [] }
   }
 
-  var stretch = Stretch { lists: [], first_indexes: @lanes.map(lane => lane.matched) }
+  var stretch = Stretch { lists: [], first_indexes: @lanes.map(lane => lane.first_index) }
   for edit lane in @lanes { stretch.lists.push(lane.cut(last_break)) }
 
   match_stretch(stretch, @required_lists, @max_spread, edit @pending)
@@ -313,7 +315,7 @@ pub spec fn LiveMatcher.accepted(self, list: ListId) -> Int {
   if @has(list) { @lanes[@position(list)].accepted() } else { 0 }
 }
 
-// The corrected time of a reading that has been accepted and not yet matched.
+// The corrected time of a reading that's still in its lane.
 spec fn LiveMatcher.time_of(self, list: ListId, index: Int) -> Int? {
   if @has(list) { @lanes[@position(list)].time_of(index) } else { none }
 }
@@ -324,7 +326,7 @@ spec fn LiveMatcher.has_same_readings(self, before: LiveMatcher) -> Bool {
   }
 }
 
-// The sets move forward, and each is made of unmatched readings that are within the spread.
+// The sets move forward, and each is made of readings in the lanes that are within the spread.
 spec fn LiveMatcher.could_form(self, sets: [TimeSet]) -> Bool {
   are_well_formed(sets, @required_lists, @lanes.size, @max_spread) and every list, lane in @lanes {
     move_forward_in(sets, list) and every set in sets {
@@ -335,11 +337,11 @@ spec fn LiveMatcher.could_form(self, sets: [TimeSet]) -> Bool {
   }
 }
 
-// Every unmatched reading comes after all of the sets' members from its list.
+// Every reading that's still in a lane comes after all of the sets' members from its list.
 spec fn are_used_up(sets: [TimeSet], lanes: [Lane]) -> Bool {
   every list, lane in lanes {
     every set in sets {
-      if member(set, list) is some(index) { index < lane.matched }
+      if member(set, list) is some(index) { index < lane.first_index }
     }
   }
 }

@@ -62,14 +62,15 @@ pub fn Pending.release(edit self, last_break: i128, max_spread: Int) -> List<Lef
 
   // Each leftover that's still to be released is after the deadline, so no time up to the break is
   // too late to be in its reach. If any of a list's times is in reach, then, its latest is.
-  for edit times in @recent { keep_latest(edit times, deadline - max_spread) }
-  for edit times in @spare { keep_latest(edit times, deadline - max_spread) }
+  for edit times in @recent { forget_unneeded(edit times, deadline - max_spread) }
+  for edit times in @spare { forget_unneeded(edit times, deadline - max_spread) }
 
   leftovers
 }
 
-// Keeps none if the latest isn't after `stale`, since an empty list is quicker to search.
-fn keep_latest(edit times: List<Int>, stale: i128) {
+// Only the latest time is needed, and not even that unless it's after `stale`. Keeping it would
+// change no answer, but an empty list is quicker to search.
+fn forget_unneeded(edit times: List<Int>, stale: i128) {
   latest = times.last() else return
   times[0] = latest
   times.truncate(if latest > stale { 1 } else { 0 })

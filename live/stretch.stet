@@ -6,7 +6,7 @@
 import ../live_rules { are_drawn_from, are_well_formed, member, move_forward_in }
 import ../matching/steps { Draw, draw_sets }
 import ../rules { all_ascending, are_valid, moves_forward, optional_column, required_members }
-import ../timesets { Ready, TimeSet }
+import ../timesets { Leftover, TimeSet }
 import ./pending { Pending }
 
 // Each field has the required lists, and then the optional ones.
@@ -16,13 +16,17 @@ pub data Stretch {
   first_indexes: List<Size>,
 }
 
-// Returns the sets and the optional leftovers, and passes the required readings on to `pending`.
+// Its indexes count from the start of the run, but its leftovers' times are still corrected.
+pub data MatchedStretch { sets: List<TimeSet>, optional_leftovers: List<Leftover> }
+
+// A required leftover's reason can depend on the next stretch, so this passes the required readings
+// on to `pending`.
 pub fn match_stretch(
   stretch: Stretch,
   required_lists: Size,
   max_spread: Int,
   edit pending: Pending,
-) -> Ready {
+) -> MatchedStretch {
   proved require 0 < required_lists <= stretch.lists.size and all_ascending(stretch.lists)
   proved require stretch.first_indexes.size == stretch.lists.size
   claim are_well_formed(result.sets, required_lists, stretch.lists.size, max_spread)
@@ -44,7 +48,7 @@ pub fn match_stretch(
     }
   }
 
-  Ready { sets: draw.sets, leftovers: draw.optional_leftovers }
+  MatchedStretch { sets: draw.sets, optional_leftovers: draw.optional_leftovers }
 }
 
 fn pass_on(required: [List<Int>], sets: [TimeSet], first_indexes: [Size], edit pending: Pending) {
