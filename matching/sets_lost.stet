@@ -29,7 +29,7 @@ pub fn count_sets_lost(lists: [List<Int>], formed: Size, max_spread: Int) -> Lis
   could_gain = List.filled_by(lists.size, list => others_have_spare(lists, list, formed))
   if lists.size == 1 or not could_gain.has(true) { return List.filled(lists.size, 0) }
 
-  timeline = if lists.size > few_lists { timeline_of(lists) } else { List<Entry>() }
+  timeline = if lists.size > few_lists { some(timeline_of(lists)) } else { none }
   var lost = List<Int>()
   for list in 0..lists.size {
     most = if could_gain[list] {
@@ -60,11 +60,12 @@ fn others_have_spare(lists: [List<Int>], left_out: Size, formed: Size) -> Bool {
 fn most_sets_without(
   lists: [List<Int>],
   left_out: Size,
-  timeline: [Entry],
+  timeline: List<Entry>?,
   max_spread: Int,
 ) -> Size {
   proved require lists.size > 1 and left_out < lists.size
-  proved require all_ascending(lists) and (lists.size <= few_lists or is_timeline(timeline, lists))
+  proved require all_ascending(lists)
+  proved require if timeline is some(entries) { is_timeline(entries, lists) }
   proved require every times in lists.without(left_out) { times.size > 0 }
   claim is_greatest(lists.without(left_out), result, max_spread)
 
@@ -72,21 +73,26 @@ fn most_sets_without(
 
   // Without this step and the next, the proof takes a search that's too long for a user's project.
   proof others_stay_ascending(lists, left_out)
-  prove if lists.size > few_lists { is_timeline_of_others(timeline, others, left_out) } by {
+  if timeline is some(entries) {
     // The others' items are all in the timeline, under the numbers that their lists had before.
-    timeline_serves_others(timeline, lists, left_out)
+    proof timeline_serves_others(entries, lists, left_out)
   }
 
   count_sets(others, left_out, timeline, max_spread)
 }
 
 // Counts the sets that `earliest_sets` would form from the other lists. That looks through every
-// list for the earliest item, which is too slow to repeat for each of many lists. For those the
+// list for the earliest item, which is too slow to repeat for each of many lists. For those a
 // timeline says which is the earliest, so the time for an item doesn't grow with their number.
-fn count_sets(others: [List<Int>], left_out: Size, timeline: [Entry], max_spread: Int) -> Size {
+fn count_sets(
+  others: [List<Int>],
+  left_out: Size,
+  timeline: List<Entry>?,
+  max_spread: Int,
+) -> Size {
   proved require others.size > 0 and every times in others { times.size > 0 }
   proved require all_ascending(others)
-  proved require others.size < few_lists or is_timeline_of_others(timeline, others, left_out)
+  proved require if timeline is some(entries) { is_timeline_of_others(entries, others, left_out) }
   claim is_greatest(others, result, max_spread)
 
   var count: Size = 0, next: Picks = List.filled(others.size, 0), passed: Size = 0
@@ -97,11 +103,16 @@ fn count_sets(others: [List<Int>], left_out: Size, timeline: [Entry], max_spread
     invariant is_on_course(others, sets, next, max_spread) and is_latest(others, next, latest)
 
     // The timeline is only read once, since no next item is ever among the entries passed.
-    invariant has_passed(others, next, timeline, passed, left_out)
+    invariant if timeline is some(entries) { has_passed(others, next, entries, passed, left_out) }
     decreases items_left(others, next, others.size)
 
     spec before = next
-    list = find_earliest(others, left_out, next, timeline, edit passed)
+    list = if timeline is some(entries) {
+      earliest_on_timeline(others, left_out, next, entries, edit passed)
+    } else {
+      earliest_list(others, next)
+    }
+
     if i128(latest) - others[list][next[list]] <= max_spread {
       count += 1
       step_all(edit next)
@@ -117,7 +128,10 @@ fn count_sets(others: [List<Int>], left_out: Size, timeline: [Entry], max_spread
     }
 
     // Items only get later, so the entries that were passed still are.
-    proof stays_passed(others, before, next, timeline, passed, left_out)
+    if timeline is some(entries) {
+      proof stays_passed(others, before, next, entries, passed, left_out)
+    }
+
     proof fewer_left(others, before, next, others.size)
   }
 
@@ -138,20 +152,18 @@ fn step_all(edit next: Picks) {
 // Returns which of the other lists has the earliest next item. It and `next` number those lists
 // without the one that's left out. The first `passed` entries are of items that have had their
 // turn.
-fn find_earliest(
+fn earliest_on_timeline(
   others: [List<Int>],
   left_out: Size,
   next: [Size],
   timeline: [Entry],
   edit passed: Size,
 ) -> Size {
-  proved require others.size > 0
-  proved require others.size < few_lists or is_timeline_of_others(timeline, others, left_out)
+  proved require others.size > 0 and is_timeline_of_others(timeline, others, left_out)
   proved require has_passed(others, next, timeline, passed, left_out)
   claim has_passed(others, next, timeline, passed, left_out) and result < others.size
   claim every list in 0..others.size { others[result][next[result]] <= others[list][next[list]] }
 
-  if others.size < few_lists { return earliest_list(others, next) }
   loop {
     decreases timeline.size - passed
 
