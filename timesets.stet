@@ -17,8 +17,7 @@ import ./delay_rules {
 }
 import ./live/matcher
 import ./matching/delays {
-  check_delays, correct_optional, correct_required, restamp, restamping_keeps_accounts,
-  stamped_times_are_ints,
+  check_delays, correct_lists, restamp, restamping_keeps_accounts, stamped_times_are_ints,
 }
 import ./matching/input { check_input }
 import ./matching/steps { match_times }
@@ -335,8 +334,11 @@ pub fn form_sets(
 
   // Correcting the lists copies them, which a caller with no delays shouldn't pay for.
   if delays.is_empty() { return match_times(required, max_spread, optional) }
-  var matching =
-    match_times(correct_required(required, delays), max_spread, correct_optional(optional, delays))
+  var matching = match_times(
+    correct_lists(required, :required, delays),
+    max_spread,
+    correct_lists(optional, :optional, delays),
+  )
   spec before = matching.leftovers
   proof stamped_times_are_ints(required, optional, delays, matching.sets, before)
   restamp(edit matching.leftovers, delays)

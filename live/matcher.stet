@@ -2,7 +2,7 @@
 
 import ../delay_rules { are_for_real_lists, delay_of, is_an_int }
 import ../live_rules { are_well_formed, covers, member, move_forward_in }
-import ../matching/delays { check_delays, restamp }
+import ../matching/delays { check_delays, delay_for, restamp }
 import ../matching/holdups { worst_list }
 import ../rules { is_a_list }
 import ../timesets { FeedError, InputError, ListId, Matching, Ready, TimeSet }
@@ -80,8 +80,8 @@ pub fn LiveMatcher.new(
     longest_jump,
     required_lists,
     delays,
-    lanes: List.filled_by(required_lists, list => Lane(delays.get(:required(list)) else 0))
-      + List.filled_by(optional_lists, list => Lane(delays.get(:optional(list)) else 0)),
+    lanes: List.filled_by(required_lists, list => Lane(delay_for(delays, :required(list))))
+      + List.filled_by(optional_lists, list => Lane(delay_for(delays, :optional(list)))),
     sweep: Sweep(required_lists, max_spread),
     pending: Pending(required_lists),
   }

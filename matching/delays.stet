@@ -9,6 +9,18 @@ import ../delay_rules {
 import ../rules { accounts_for, all_ascending, is_a_list, optional_column, required_column }
 import ../timesets { InputError, Leftover, ListId, TimeSet }
 
+pub type ListKind = required | optional
+
+fn ListKind.id(self, number: Size) -> ListId {
+  match self {
+    :required => :required(number)
+    :optional => :optional(number)
+  }
+}
+
+// The claims have their own `delay_of`, so that one slip can't change both.
+pub fn delay_for(delays: Map<ListId, Int>, list: ListId) -> Int { delays.get(list) else 0 }
+
 // Refuses a delay for a list that doesn't exist.
 pub fn check_delays(delays: Map<ListId, Int>, required_lists: Size, optional_lists: Size)
     fails InputError {
@@ -29,38 +41,32 @@ pub fn check_delays(delays: Map<ListId, Int>, required_lists: Size, optional_lis
   }
 }
 
-pub fn correct_required(lists: [List<Int>], delays: Map<ListId, Int>) -> List<List<Int>>
-    fails InputError {
-  spec corrected = corrected_required(lists, delays)
+pub fn correct_lists(
+  lists: [List<Int>],
+  kind: ListKind,
+  delays: Map<ListId, Int>,
+) -> List<List<Int>> fails InputError {
+  spec corrected = match kind {
+    :required => corrected_required(lists, delays)
+    :optional => corrected_optional(lists, delays)
+  }
+
   claim succeeds == are_all_ints(corrected)
   claim if succeeds { result == corrected }
   claim if succeeds and all_ascending(lists) { all_ascending(result) }
-  claim if fails {
+  claim if fails and kind == :required {
     fails :out_of_range(:required(list), index) and is_out_of_range(corrected, list, index)
   }
 
-  prove every list in 0..lists.size {
-    corrected[list] == corrected_times(lists[list], delay_of(delays, :required(list)))
-  }
-
-  List.filled_by(lists.size, list => correct_list(lists[list], :required(list), delays))
-}
-
-pub fn correct_optional(lists: [List<Int>], delays: Map<ListId, Int>) -> List<List<Int>>
-    fails InputError {
-  spec corrected = corrected_optional(lists, delays)
-  claim succeeds == are_all_ints(corrected)
-  claim if succeeds { result == corrected }
-  claim if succeeds and all_ascending(lists) { all_ascending(result) }
-  claim if fails {
+  claim if fails and kind == :optional {
     fails :out_of_range(:optional(list), index) and is_out_of_range(corrected, list, index)
   }
 
   prove every list in 0..lists.size {
-    corrected[list] == corrected_times(lists[list], delay_of(delays, :optional(list)))
+    corrected[list] == corrected_times(lists[list], delay_of(delays, kind.id(list)))
   }
 
-  List.filled_by(lists.size, list => correct_list(lists[list], :optional(list), delays))
+  List.filled_by(lists.size, list => correct_list(lists[list], kind.id(list), delays))
 }
 
 fn correct_list(times: [Int], list: ListId, delays: Map<ListId, Int>) -> List<Int>
@@ -75,7 +81,7 @@ fn correct_list(times: [Int], list: ListId, delays: Map<ListId, Int>) -> List<In
       and not is_an_int(times[index] - delay_of(delays, list))
   }
 
-  delay = delays.get(list) else 0
+  delay = delay_for(delays, list)
   List.filled_by(times.size, index => {
     times[index].checked_sub(delay) else fail InputError.out_of_range(list, index)
   })
@@ -86,7 +92,7 @@ pub fn restamp(edit leftovers: [Leftover], delays: Map<ListId, Int>) {
   claim are_restamped(leftovers, old leftovers, delays)
   claim corrected_leftovers(leftovers, delays) == old leftovers
 
-  for edit leftover in leftovers { leftover.time += delays.get(leftover.list) else 0 }
+  for edit leftover in leftovers { leftover.time += delay_for(delays, leftover.list) }
 }
 
 spec fn is_restamped(leftover: Leftover, before: Leftover, delays: Map<ListId, Int>) -> Bool {
