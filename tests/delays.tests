@@ -151,7 +151,7 @@ test "a delay undoes a device's lateness, except in its leftovers' times" (
   seed: u64,
 ) {
   var rng = random.new(seed)
-  call = Call { required: model.in_order(required), max_spread, optional: model.in_order(optional) }
+  call = Call.sorted(required, max_spread, optional)
   check_late_devices(call, edit rng)
 }
 

@@ -1,5 +1,5 @@
 import timesets { form_sets }
-import ./model { OptionalLists, RequiredLists, Spread }
+import ./model { Call, OptionalLists, RequiredLists, Spread }
 
 fn every_nth(period: Int, until: Int) -> List<Int> {
   List.filled_by(until / period, n => n * period)
@@ -104,7 +104,8 @@ test "a scale may be named when a camera has stopped, but only that camera loses
   expect early.sets_lost == [0, 1140, 0, 840] and early.bottleneck == 1
 }
 
-fn check_holdups(required: [List<Int>], max_spread: Int, optional: [List<Int>]) {
+fn check_holdups(call: Call) {
+  Call { required, max_spread, optional } = call
   matching = form_sets(required, max_spread, optional)
   spare = model.spare_times(required, matching.sets.map(set => set.required))
   var expected = List.filled(required.size, 0)
@@ -129,11 +130,9 @@ test "the holdups and the bottleneck match a plain count" (
   max_spread: Spread,
   optional: OptionalLists,
 ) {
-  check_holdups(model.in_order(required), max_spread, model.in_order(optional))
+  check_holdups(Call.sorted(required, max_spread, optional))
 }
 
 test "so they do with many lists" (seed: u64) {
-  for call in model.calls_with_many_lists(seed) {
-    check_holdups(call.required, call.max_spread, call.optional)
-  }
+  for call in model.calls_with_many_lists(seed) { check_holdups(call) }
 }

@@ -1,5 +1,5 @@
 import timesets { Leftover, ListId, Reason, TimeSet, form_sets }
-import ./model { OptionalLists, RequiredLists, Spread }
+import ./model { Call, OptionalLists, RequiredLists, Spread }
 
 fn reasons(required: [List<Int>], max_spread: Int, optional: [List<Int>] = []) -> List<Reason> {
   form_sets(required, max_spread, optional).leftovers.map(leftover => leftover.reason)
@@ -51,7 +51,8 @@ test "an optional item's reason is put in words" {
   ]
 }
 
-fn check_leftovers(required: [List<Int>], max_spread: Int, optional: [List<Int>]) {
+fn check_leftovers(call: Call) {
+  Call { required, max_spread, optional } = call
   matching = form_sets(required, max_spread, optional)
   sets = matching.sets
   spare = model.spare_times(required, sets.map(set => set.required))
@@ -110,7 +111,7 @@ test "every unused item is reported once, with a true reason" (
   max_spread: Spread,
   optional: OptionalLists,
 ) {
-  check_leftovers(model.in_order(required), max_spread, model.in_order(optional))
+  check_leftovers(Call.sorted(required, max_spread, optional))
 }
 
 test "so it is for every few items at a few times" {
@@ -118,15 +119,13 @@ test "so it is for every few items at a few times" {
   for first in lists {
     for second in lists {
       for third in lists {
-        check_leftovers([first, second, third], 1, [])
-        check_leftovers([first], 1, [second, third])
+        check_leftovers(Call { required: [first, second, third], max_spread: 1, optional: [] })
+        check_leftovers(Call { required: [first], max_spread: 1, optional: [second, third] })
       }
     }
   }
 }
 
 test "so it is with many lists" (seed: u64) {
-  for call in model.calls_with_many_lists(seed) {
-    check_leftovers(call.required, call.max_spread, call.optional)
-  }
+  for call in model.calls_with_many_lists(seed) { check_leftovers(call) }
 }

@@ -201,7 +201,7 @@ test "a live run hands out what the one call gives, as soon as it's ready" (
   seed: u64,
 ) {
   var rng = random.new(seed)
-  call = Call { required: model.in_order(required), max_spread, optional: model.in_order(optional) }
+  call = Call.sorted(required, max_spread, optional)
   check_run(call, edit rng)
 }
 
@@ -282,11 +282,7 @@ test "feeding whole lists and then finishing gives what the one call does" (
   max_spread: Spread,
   optional: OptionalLists,
 ) {
-  check_finish(Call {
-    required: model.in_order(required),
-    max_spread,
-    optional: model.in_order(optional),
-  })
+  check_finish(Call.sorted(required, max_spread, optional))
 }
 
 test "so it does with many lists" (seed: u64) {

@@ -33,7 +33,12 @@ fn crowded_lists(edit rng: random.Rng, count: Size, most_items: Int) -> List<Lis
   })
 }
 
-pub fn in_order(lists: [Times]) -> List<List<Int>> {
+// Generated lists are in any order, so this sorts them.
+pub fn Call.sorted(required: RequiredLists, max_spread: Spread, optional: OptionalLists) -> Call {
+  Call { required: in_order(required), max_spread, optional: in_order(optional) }
+}
+
+fn in_order(lists: [Times]) -> List<List<Int>> {
   lists.map(times => times.map(time => Int(time)).sorted())
 }
 

@@ -1,6 +1,6 @@
 import random
 import timesets { Leftover, TimeSet, form_sets }
-import ./model { OptionalLists, RequiredLists, Spread }
+import ./model { Call, OptionalLists, RequiredLists, Spread }
 
 fn attached(required: [List<Int>], max_spread: Int, optional: [List<Int>]) -> List<List<Size?>> {
   form_sets(required, max_spread, optional).sets.map(set => set.optional)
@@ -70,7 +70,8 @@ test "optional times can be as far apart as Ints allow" {
 }
 
 // Replays the optional lists in turn, and compares each one's attachments with a full search.
-fn check_attachments(required: [List<Int>], max_spread: Int, optional: [List<Int>]) {
+fn check_attachments(call: Call) {
+  Call { required, max_spread, optional } = call
   sets = form_sets(required, max_spread, optional).sets
   expect sets.map(set => set.required)
     == form_sets(required, max_spread).sets.map(set => set.required)
@@ -113,7 +114,7 @@ test "each optional list is attached as often and as closely as it can be" (
   max_spread: Spread,
   optional: OptionalLists,
 ) {
-  check_attachments(model.in_order(required), max_spread, model.in_order(optional))
+  check_attachments(Call.sorted(required, max_spread, optional))
 }
 
 // Generated inputs seldom have the ties between sets that could put their spans out of order.
@@ -122,7 +123,9 @@ test "so it is for every few items at a few times" {
   for required in lists {
     for first in lists {
       for second in lists {
-        for max_spread in 1..=2 { check_attachments([required], max_spread, [first, second]) }
+        for max_spread in 1..=2 {
+          check_attachments(Call { required: [required], max_spread, optional: [first, second] })
+        }
       }
     }
   }
@@ -134,12 +137,10 @@ test "so it is for crowded lists" (seed: u64) {
   for _ in 0..50 {
     lists =
       List.filled_by(5, _ => List.filled_by(2 + rng.below(6), _ => Int(rng.below(12))).sorted())
-    check_attachments(lists[..2], rng.below(7), lists[2..])
+    check_attachments(Call { required: lists[..2], max_spread: rng.below(7), optional: lists[2..] })
   }
 }
 
 test "so it is with many lists" (seed: u64) {
-  for call in model.calls_with_many_lists(seed) {
-    check_attachments(call.required, call.max_spread, call.optional)
-  }
+  for call in model.calls_with_many_lists(seed) { check_attachments(call) }
 }

@@ -1,5 +1,5 @@
 import timesets { InputError, TimeSet, form_sets }
-import ./model { RequiredLists, Spread }
+import ./model { Call, RequiredLists, Spread }
 
 fn members(required: [List<Int>], max_spread: Int) -> List<List<Size>> {
   form_sets(required, max_spread).sets.map(set => set.required)
@@ -53,7 +53,8 @@ test "of several faults, the first is named" {
   expect form_sets([[3, 2, 1], [2, 1]], 1, optional: [[2, 1]]) fails :unsorted(:required(0), 1)
 }
 
-fn check_sets(required: [List<Int>], max_spread: Int) {
+fn check_sets(call: Call) {
+  Call { required, max_spread, .. } = call
   possible = model.possible_sets(required, max_spread)
   sets = form_sets(required, max_spread).sets
   expect sets.size == model.longest_chain(possible)
@@ -69,11 +70,11 @@ test "the sets keep the rules, and no search finds more" (
   lists: RequiredLists,
   max_spread: Spread,
 ) {
-  check_sets(model.in_order(lists), max_spread)
+  check_sets(Call.sorted(lists, max_spread, []))
 }
 
 test "so they do with many lists" (seed: u64) {
-  for call in model.calls_with_many_lists(seed) { check_sets(call.required, call.max_spread) }
+  for call in model.calls_with_many_lists(seed) { check_sets(call) }
 }
 
 test "a set takes the closest item of a faster list" {
@@ -104,7 +105,8 @@ test "tightening passes over choices whose spread doesn't fit in an Int" {
   expect members([[low, high], [low + 1]], high) == [[0, 0]]
 }
 
-fn check_tightness(required: [List<Int>], max_spread: Int) {
+fn check_tightness(call: Call) {
+  Call { required, max_spread, .. } = call
   possible = model.possible_sets(required, max_spread)
   sets = form_sets(required, max_spread).sets
   for at, set in sets {
@@ -117,11 +119,11 @@ fn check_tightness(required: [List<Int>], max_spread: Int) {
 }
 
 test "no choice between a set's neighbors is tighter" (lists: RequiredLists, max_spread: Spread) {
-  check_tightness(model.in_order(lists), max_spread)
+  check_tightness(Call.sorted(lists, max_spread, []))
 }
 
 test "nor is one with many lists" (seed: u64) {
-  for call in model.calls_with_many_lists(seed) { check_tightness(call.required, call.max_spread) }
+  for call in model.calls_with_many_lists(seed) { check_tightness(call) }
 }
 
 test "a refusal says what's wrong, and where" {

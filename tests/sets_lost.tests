@@ -1,6 +1,6 @@
 import random
 import timesets { form_sets }
-import ./model { OptionalLists, RequiredLists, Spread }
+import ./model { Call, OptionalLists, RequiredLists, Spread }
 
 test "a list loses the sets that the others could form without it" {
   matching = form_sets([[0, 10, 20, 30, 40, 50], [0, 10, 20, 30], [0, 20, 40]], 2)
@@ -29,7 +29,8 @@ test "the only required list loses no sets" {
   expect form_sets([[]], 0, optional: [[1]]).sets_lost == [0]
 }
 
-fn check_sets_lost(required: [List<Int>], max_spread: Int, optional: [List<Int>]) {
+fn check_sets_lost(call: Call) {
+  Call { required, max_spread, optional } = call
   expect form_sets(required, max_spread, optional).sets_lost
     == model.sets_lost(required, max_spread)
 }
@@ -39,13 +40,11 @@ test "the sets lost match a search that knows of no optional list" (
   max_spread: Spread,
   optional: OptionalLists,
 ) {
-  check_sets_lost(model.in_order(required), max_spread, model.in_order(optional))
+  check_sets_lost(Call.sorted(required, max_spread, optional))
 }
 
 test "so they do with many lists" (seed: u64) {
-  for call in model.calls_with_many_lists(seed) {
-    check_sets_lost(call.required, call.max_spread, call.optional)
-  }
+  for call in model.calls_with_many_lists(seed) { check_sets_lost(call) }
 }
 
 // These lists are too long for the model's search.

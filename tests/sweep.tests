@@ -41,7 +41,7 @@ test "the last break is the one that a search of every possible set finds" (
   max_spread: Spread,
   optional: OptionalLists,
 ) {
-  call = Call { required: model.in_order(required), max_spread, optional: model.in_order(optional) }
+  call = Call.sorted(required, max_spread, optional)
   for stride in [1, 5] { check_breaks(call, stride) }
 }
 
@@ -61,11 +61,7 @@ test "the tally's sets lost are those that a search finds" (
   max_spread: Spread,
   optional: OptionalLists,
 ) {
-  check_tally(Call {
-    required: model.in_order(required),
-    max_spread,
-    optional: model.in_order(optional),
-  })
+  check_tally(Call.sorted(required, max_spread, optional))
 }
 
 test "so they are with many lists" (seed: u64) {

@@ -1,7 +1,7 @@
 // The searches in model.tests only take small times. These tests carry what they show to the rest.
 
 import timesets { Leftover, Matching, TimeSet, form_sets }
-import ./model
+import ./model { Call }
 
 // The model's times run from -6 to 6, so this spreads them over nearly all of the Ints.
 const huge_unit = Int.max_value() / 8
@@ -10,7 +10,7 @@ fn converted(lists: [List<Int>], unit: Int, origin: Int) -> List<List<Int>> {
   lists.map(times => times.map(time => origin + time * unit))
 }
 
-fn check_conversion(call: model.Call, unit: Int, origin: Int) {
+fn check_conversion(call: Call, unit: Int, origin: Int) {
   plain = form_sets(call.required, call.max_spread, call.optional)
   (required, optional) =
     (converted(call.required, unit, origin), converted(call.optional, unit, origin))
