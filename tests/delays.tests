@@ -1,10 +1,7 @@
 import random
 import timesets { InputError, Leftover, ListId, Matching, TimeSet, form_sets }
+import ./list_ids { a, all_ids, b, delays_by_id, t }
 import ./model { Call, OptionalLists, RequiredLists, Spread }
-
-const a = ListId.required(0)
-const b = ListId.required(1)
-const t = ListId.optional(0)
 
 fn pair(first: Size, second: Size, earliest: Int, spread: Int) -> TimeSet {
   TimeSet { required: [first, second], optional: [], earliest, spread }
@@ -115,13 +112,14 @@ test "a refusal for a delay says what's wrong" {
 
 // Some of the devices stamp everything later or earlier, and are given that as their delay.
 fn check_late_devices(call: Call, edit rng: random.Rng) {
-  var late = copy call, delays = Map<ListId, Int>()
-  for list, edit times in late.required {
-    make_late(edit times, :required(list), edit delays, edit rng)
-  }
+  ids = all_ids(call.required.size, call.optional.size)
+  amounts = model.random_delays(call, edit rng)
+  late = model.shifted(call, amounts)
 
-  for list, edit times in late.optional {
-    make_late(edit times, :optional(list), edit delays, edit rng)
+  // A device that's on time may be given a delay of 0, or none.
+  var delays = delays_by_id(ids, amounts)
+  for id in ids {
+    if not delays.has(id) and rng.below(4) == 0 { delays[id] = 0 }
   }
 
   plain = form_sets(call.required, call.max_spread, call.optional)
@@ -136,12 +134,6 @@ fn check_late_devices(call: Call, edit rng: random.Rng) {
 
   expect form_sets(late.required, late.max_spread, late.optional, delays)
     == Matching { ..plain, leftovers }
-}
-
-fn make_late(edit times: [Int], list: ListId, edit delays: Map<ListId, Int>, edit rng: random.Rng) {
-  if rng.below(3) == 0 { return }
-  delays[list] = rng.below(41) - 20
-  for edit time in times { time += delays[list] }
 }
 
 test "a delay undoes a device's lateness, except in its leftovers' times" (

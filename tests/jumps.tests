@@ -1,8 +1,6 @@
-import timesets { FeedError, InputError, Leftover, ListId, LiveMatcher }
+import timesets { FeedError, InputError, Leftover, LiveMatcher }
+import ./list_ids { a, b, t }
 
-const a = ListId.required(0)
-const b = ListId.required(1)
-const t = ListId.optional(0)
 const wild = 1_000_000_000_000
 const lowest = Int.min_value()
 const highest = Int.max_value()

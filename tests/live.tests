@@ -1,8 +1,6 @@
 import timesets { FeedError, Leftover, ListId, LiveMatcher, Matching, Ready, TimeSet }
+import ./list_ids { a, b, t }
 
-const a = ListId.required(0)
-const b = ListId.required(1)
-const t = ListId.optional(0)
 const nothing = Ready { sets: [], leftovers: [] }
 
 fn feed_all(edit matcher: LiveMatcher, readings: [(ListId, Int)]) {

@@ -2,6 +2,7 @@
 
 import random
 import timesets { Leftover, ListId, LiveMatcher, Matching, Ready, TimeSet, form_sets }
+import ./list_ids { all_ids, delays_by_id }
 import ./model { Call, OptionalLists, RequiredLists, Spread }
 
 // A live matcher, beside a plain record of what it was given and what it has handed out.
@@ -10,7 +11,8 @@ type Run {
   max_spread: Int,
   longest_jump: Int?,
   required_lists: Size,
-  // These three have the required lists, and then the optional ones. The times are as stamped.
+  // These four have the required lists, and then the optional ones. The times are as stamped.
+  ids: List<ListId>,
   delays: List<Int>,
   accepted: List<List<Int>>,
   clocks: List<Int?>,
@@ -19,46 +21,31 @@ type Run {
 }
 
 fn Run.new(call: Call, delays: [Int], longest_jump: Int? = none) -> Run {
-  lists = call.required.size + call.optional.size
+  ids = all_ids(call.required.size, call.optional.size)
   Run {
     matcher: LiveMatcher(
       call.required.size,
       call.max_spread,
       call.optional.size,
-      by_id(delays, call.required.size),
+      delays_by_id(ids, delays),
       longest_jump,
     ),
     max_spread: call.max_spread,
     longest_jump,
     required_lists: call.required.size,
+    ids,
     delays,
-    accepted: List.filled(lists, []),
-    clocks: List.filled(lists, none),
+    accepted: List.filled(ids.size, []),
+    clocks: List.filled(ids.size, none),
   }
 }
-
-fn id_at(list: Size, required_lists: Size) -> ListId {
-  if list < required_lists { :required(list) } else { :optional(list - required_lists) }
-}
-
-// Leaves out the lists that have no delay.
-fn by_id(delays: [Int], required_lists: Size) -> Map<ListId, Int> {
-  var named = Map<ListId, Int>()
-  for list, delay in delays {
-    if delay != 0 { named[id_at(list, required_lists)] = delay }
-  }
-
-  named
-}
-
-fn Run.id(self, list: Size) -> ListId { id_at(list, @required_lists) }
 
 fn Run.note_time(edit self, list: Size, time: Int) {
   @clocks[list] = max(@clocks[list] else time, time)
 }
 
 fn Run.feed(edit self, list: Size, time: Int) {
-  id = @id(list)
+  id = @ids[list]
   if @clocks[list] is some(clock) and time < clock {
     expect @matcher.feed(id, time) fails :too_early(named, given) and named == id and given == clock
     return
@@ -87,7 +74,7 @@ fn Run.feed_stray(edit self, list: Size, edit rng: random.Rng) {
 }
 
 fn Run.promise(edit self, list: Size, time: Int) {
-  @matcher.promise(@id(list), time)
+  @matcher.promise(@ids[list], time)
   @note_time(list, time)
 }
 
@@ -119,7 +106,7 @@ fn Run.check_whole(self, rest: Matching) {
     ..rest,
     sets: @sets + rest.sets,
     leftovers: by_list(@leftovers + rest.leftovers),
-  } == form_sets(call.required, call.max_spread, call.optional, by_id(@delays, @required_lists))
+  } == form_sets(call.required, call.max_spread, call.optional, delays_by_id(@ids, @delays))
 }
 
 fn Run.check_held(self) {
@@ -144,7 +131,7 @@ fn Run.check_nothing_is_kept_back(self) {
   last_break = model.last_break(corrected, slowest - @max_spread - 1)
   rest = @matcher.preview()
   expect rest.sets.all(set => set.earliest > last_break)
-  delays = by_id(@delays, @required_lists)
+  delays = delays_by_id(@ids, @delays)
   for leftover in rest.leftovers {
     expect leftover.time - (delays.get(leftover.list) else 0) > last_break - @max_spread
   }

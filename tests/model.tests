@@ -163,10 +163,10 @@ pub fn last_break(call: Call, limit: Int) -> Int {
 }
 
 // A delay for each of the call's lists, with the required ones first. Some are 0, some are within
-// the spread, and some are longer than the recording.
+// the spread, and some are as long as the recording or far longer.
 pub fn random_delays(call: Call, edit rng: random.Rng) -> List<Int> {
   List.filled_by(call.required.size + call.optional.size, _ => {
-    longest = [0, 4, 200][rng.below(3)]
+    longest = [0, 4, 20, 200][rng.below(4)]
     rng.below(2 * longest + 1) - longest
   })
 }

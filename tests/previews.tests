@@ -4,6 +4,7 @@
 import random
 import sim
 import timesets { ListId, LiveMatcher }
+import ./list_ids { all_ids }
 
 const scale = ListId.required(3)
 
@@ -44,23 +45,19 @@ test "after one large take, a preview costs what it would after many small ones"
   expect preview_cost(once) == preview_cost(often)
 }
 
-// A live matcher, beside the times that each list was fed. The required lists come first.
-type Run { matcher: LiveMatcher, required_lists: Size, fed: List<List<Int>>, now: Int = 0 }
-
-fn Run.id(self, list: Size) -> ListId {
-  if list < @required_lists { :required(list) } else { :optional(list - @required_lists) }
-}
+// A live matcher, beside each list's id and the times that it was fed.
+type Feeder { matcher: LiveMatcher, ids: List<ListId>, fed: List<List<Int>>, now: Int = 0 }
 
 // Feeds a spell of readings, which may be all at one time, too close for a break, without some of
 // the lists, or never taken. Any of those makes a backlog.
-fn Run.feed_spell(edit self, edit rng: random.Rng) {
+fn Feeder.feed_spell(edit self, edit rng: random.Rng) {
   is_on = @fed.map(_ => rng.below(4) > 0)
   (frames, period, is_taken) = ([3, 300][rng.below(2)], [0, 1, 33][rng.below(3)], rng.below(2) == 0)
   for _ in 0..frames {
     @now += period
     for list in 0..@fed.size {
       if not is_on[list] { continue }
-      @matcher.feed(@id(list), @now)
+      @matcher.feed(@ids[list], @now)
       @fed[list].push(@now)
     }
 
@@ -69,16 +66,18 @@ fn Run.feed_spell(edit self, edit rng: random.Rng) {
 }
 
 // A new run that's been fed just the readings that this one holds.
-fn Run.without_its_past(self) -> LiveMatcher {
-  var fresh = LiveMatcher(@required_lists, @matcher.max_spread, @fed.size - @required_lists)
+fn Feeder.without_its_past(self) -> LiveMatcher {
+  required_lists = @ids.count(id => id is :required(_))
+  var fresh = LiveMatcher(required_lists, @matcher.max_spread, @ids.size - required_lists)
   rest = @matcher.preview()
   for list, times in @fed {
-    in_sets = rest.sets.filter_map(set => {
-      if list < @required_lists { set.required[list] } else { set.optional[list - @required_lists] }
+    in_sets = rest.sets.filter_map(set => match @ids[list] {
+      :required(number) => some(set.required[number])
+      :optional(number) => set.optional[number]
     })
 
-    unused = rest.leftovers.filter(item => item.list == @id(list)).map(item => item.index)
-    for index in (in_sets + unused).sorted() { fresh.feed(@id(list), times[index]) }
+    unused = rest.leftovers.filter(item => item.list == @ids[list]).map(item => item.index)
+    for index in (in_sets + unused).sorted() { fresh.feed(@ids[list], times[index]) }
   }
 
   expect fresh.held() == @matcher.held()
@@ -89,22 +88,22 @@ test "a preview costs about what it would in a new run that holds the same readi
   var rng = random.new(seed)
   (required_lists, optional_lists) = (1 + rng.below(3), rng.below(3))
   max_spread = [0, 10, 5000][rng.below(3)]
-  var run = Run {
+  var feeder = Feeder {
     matcher: LiveMatcher(required_lists, max_spread, optional_lists),
-    required_lists,
+    ids: all_ids(required_lists, optional_lists),
     fed: List.filled(required_lists + optional_lists, []),
   }
 
   for _ in 0..4 {
-    run.feed_spell(edit rng)
+    feeder.feed_spell(edit rng)
 
     // A backlog is taken a part at a time, and some of what's taken is still in reach at the end.
     for ahead in [-1000, -33, 0, max_spread + 1] {
-      run.matcher.promise_all(run.now + ahead)
-      _ = run.matcher.take_ready()
-      expect preview_cost(run.matcher) <= 2 * preview_cost(run.without_its_past())
+      feeder.matcher.promise_all(feeder.now + ahead)
+      _ = feeder.matcher.take_ready()
+      expect preview_cost(feeder.matcher) <= 2 * preview_cost(feeder.without_its_past())
     }
 
-    run.now += max_spread + 1
+    feeder.now += max_spread + 1
   }
 }
