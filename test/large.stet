@@ -1,13 +1,9 @@
 // Matches millions of items, in the shapes that would make a careless search take quadratic time.
 import random
 import timesets { ListId }
+import ./checks { Mistake, time_limit }
 
 const million = 1_000_000
-
-// Each case takes a few seconds at most, and would take hours if its time were quadratic.
-const time_limit = 60s
-
-data Mistake { what: Text }
 
 fn steady(count: Int, period: Int, first: Int = 0) -> List<Int> {
   List.filled_by(count, n => first + n * period)

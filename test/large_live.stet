@@ -1,17 +1,13 @@
 // Feeds a live matcher millions of readings, and takes after each, with limits on time and memory.
 import tasks
 import timesets { ListId, LiveMatcher, Matching }
+import ./checks { Mistake, time_limit }
 
 const ten_hours = 36_000_000
 
 // Each run has at least 1.4 million readings, so keeping even a byte for each would break this
 // limit.
 const little_memory = 1 << 20
-
-// Each case takes a few seconds at most, and would take hours if its time were quadratic.
-const time_limit = 60s
-
-pub data Mistake { what: Text }
 
 // It's due to read every `period` milliseconds. From `stops` on, it only promises at those times.
 pub data Device { period: Int, first: Int = 0, stops: Int = ten_hours, delay: Int = 0 }

@@ -1,17 +1,10 @@
 // Times a live run's previews after an hour's backlog, against those of a run that never had one.
-import timesets { ListId, LiveMatcher }
-import ./large_live { Mistake }
+import timesets { LiveMatcher }
+import ./checks { Mistake }
+import ./frames { feed_frame, scale }
 
 // In frames, which are 33 ms apart.
 const hour = 108_000
-
-const scale = ListId.required(3)
-
-// Three cameras read at every frame, and a scale at every 15th if it's on.
-fn feed_frame(edit matcher: LiveMatcher, frame: Int, is_scale_on: Bool) {
-  for camera in 0..3 { matcher.feed(:required(camera), frame * 33) }
-  if is_scale_on and frame % 15 == 0 { matcher.feed(scale, frame * 33) }
-}
 
 // The two runs take turns, so a busy machine slows both alike.
 type Timer { after_backlog: Duration = 0s, without: Duration = 0s }

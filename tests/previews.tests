@@ -4,18 +4,11 @@
 import random
 import sim
 import timesets { ListId, LiveMatcher }
+import ../test/frames { feed_frame, scale }
 import ./list_ids { all_ids }
-
-const scale = ListId.required(3)
 
 fn preview_cost(matcher: LiveMatcher) -> Int {
   sim.bytes_allocated(() => { _ = matcher.preview() })
-}
-
-// Three cameras read at every frame, and a scale at every 15th if it's on.
-fn feed_frame(edit matcher: LiveMatcher, frame: Int, is_scale_on: Bool) {
-  for camera in 0..3 { matcher.feed(:required(camera), frame * 33) }
-  if is_scale_on and frame % 15 == 0 { matcher.feed(scale, frame * 33) }
 }
 
 test "after an outage, a preview costs what it would if the scale had been promised" {
