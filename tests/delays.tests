@@ -147,7 +147,7 @@ test "a delay undoes a device's lateness, except in its leftovers' times" (
   check_late_devices(call, edit rng)
 }
 
-test "so it does with many lists" (seed: u64) {
+test "with many lists, each delay undoes its device's lateness" (seed: u64) {
   var rng = random.new(seed)
   for call in model.calls_with_many_lists(seed) { check_late_devices(call, edit rng) }
 }

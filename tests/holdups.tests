@@ -50,7 +50,7 @@ test "a tie in sets lost goes to the list with the most holdups" {
   expect matching.holdups == [1, 1, 2] and matching.bottleneck == 2
 }
 
-test "so does a tie at 0, and then to the first" {
+test "a tie at 0 sets lost goes to the list with the most holdups, and then to the first" {
   matching = form_sets([[0, 10, 20], [], []], 5)
   expect matching.sets.is_empty() and matching.sets_lost == [0, 0, 0]
   expect matching.holdups == [0, 3, 3] and matching.bottleneck == 1
@@ -133,6 +133,6 @@ test "the holdups and the bottleneck match a plain count" (
   check_holdups(Call.sorted(required, max_spread, optional))
 }
 
-test "so they do with many lists" (seed: u64) {
+test "with many lists, the holdups and the bottleneck match a plain count" (seed: u64) {
   for call in model.calls_with_many_lists(seed) { check_holdups(call) }
 }

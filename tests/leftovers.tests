@@ -114,7 +114,7 @@ test "every unused item is reported once, with a true reason" (
   check_leftovers(Call.sorted(required, max_spread, optional))
 }
 
-test "so it is for every few items at a few times" {
+test "every unused item is reported with a true reason, for all short lists of a few times" {
   lists = model.all_lists(3, 4)
   for first in lists {
     for second in lists {
@@ -126,6 +126,6 @@ test "so it is for every few items at a few times" {
   }
 }
 
-test "so it is with many lists" (seed: u64) {
+test "with many lists, every unused item is reported once, with a true reason" (seed: u64) {
   for call in model.calls_with_many_lists(seed) { check_leftovers(call) }
 }

@@ -129,7 +129,7 @@ test "each set is handed out once no later reading could change it" {
   }
 }
 
-test "feeding one whole list after another gives the same" {
+test "the lists can be fed whole, one after another, with the optional one first" {
   var matcher = LiveMatcher(2, 10, optional_lists: 1)
   feed_all(edit matcher, [(t, 95), (t, 400), (b, 30), (b, 104)])
   feed_all(edit matcher, [(a, 0), (a, 33), (a, 66), (a, 100), (a, 133)])

@@ -192,7 +192,7 @@ test "a live run hands out what the one call gives, as soon as it's ready" (
   check_run(call, edit rng)
 }
 
-test "so does a run with many lists" (seed: u64) {
+test "a live run with many lists hands out what the one call gives, on time" (seed: u64) {
   var rng = random.new(seed)
   for call in model.calls_with_many_lists(seed) { check_run(call, edit rng) }
 }
@@ -211,7 +211,7 @@ fn recording(edit rng: random.Rng, lists: Size) -> List<List<Int>> {
   })
 }
 
-test "so does a longer run, with many breaks" (seed: u64) {
+test "a longer run with many breaks hands out what the one call gives, on time" (seed: u64) {
   var rng = random.new(seed)
   required = recording(edit rng, 1 + rng.below(4))
   optional = recording(edit rng, rng.below(3))
@@ -272,6 +272,6 @@ test "feeding whole lists and then finishing gives what the one call does" (
   check_finish(Call.sorted(required, max_spread, optional))
 }
 
-test "so it does with many lists" (seed: u64) {
+test "feeding many whole lists and then finishing gives what the one call does" (seed: u64) {
   for call in model.calls_with_many_lists(seed) { check_finish(call) }
 }

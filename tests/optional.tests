@@ -118,7 +118,7 @@ test "each optional list is attached as often and as closely as it can be" (
 }
 
 // Generated inputs seldom have the ties between sets that could put their spans out of order.
-test "so it is for every few items at a few times" {
+test "the attachments match a search, for all short lists of a few times" {
   lists = model.all_lists(3, 4)
   for required in lists {
     for first in lists {
@@ -132,7 +132,7 @@ test "so it is for every few items at a few times" {
 }
 
 // Generated inputs are often empty, and these have several optional lists competing for every set.
-test "so it is for crowded lists" (seed: u64) {
+test "the attachments match a search when optional lists compete for every set" (seed: u64) {
   var rng = random.new(seed)
   for _ in 0..50 {
     lists =
@@ -141,6 +141,6 @@ test "so it is for crowded lists" (seed: u64) {
   }
 }
 
-test "so it is with many lists" (seed: u64) {
+test "with many lists, the attachments match a search" (seed: u64) {
   for call in model.calls_with_many_lists(seed) { check_attachments(call) }
 }

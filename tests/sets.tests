@@ -73,7 +73,7 @@ test "the sets keep the rules, and no search finds more" (
   check_sets(Call.sorted(lists, max_spread, []))
 }
 
-test "so they do with many lists" (seed: u64) {
+test "with many lists, the sets keep the rules, and no search finds more" (seed: u64) {
   for call in model.calls_with_many_lists(seed) { check_sets(call) }
 }
 
@@ -122,7 +122,7 @@ test "no choice between a set's neighbors is tighter" (lists: RequiredLists, max
   check_tightness(Call.sorted(lists, max_spread, []))
 }
 
-test "nor is one with many lists" (seed: u64) {
+test "with many lists, no choice between a set's neighbors is tighter" (seed: u64) {
   for call in model.calls_with_many_lists(seed) { check_tightness(call) }
 }
 

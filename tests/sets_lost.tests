@@ -43,7 +43,7 @@ test "the sets lost match a search that knows of no optional list" (
   check_sets_lost(Call.sorted(required, max_spread, optional))
 }
 
-test "so they do with many lists" (seed: u64) {
+test "with many lists, the sets lost match a search" (seed: u64) {
   for call in model.calls_with_many_lists(seed) { check_sets_lost(call) }
 }
 

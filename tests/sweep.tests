@@ -45,7 +45,7 @@ test "the last break is the one that a search of every possible set finds" (
   for stride in [1, 5] { check_breaks(call, stride) }
 }
 
-test "so it is with many lists" (seed: u64) {
+test "with many lists, the last break is the one that a search finds" (seed: u64) {
   for call in model.calls_with_many_lists(seed) { check_breaks(call, 2) }
 }
 
@@ -64,6 +64,6 @@ test "the tally's sets lost are those that a search finds" (
   check_tally(Call.sorted(required, max_spread, optional))
 }
 
-test "so they are with many lists" (seed: u64) {
+test "with many lists, the tally's sets lost are those that a search finds" (seed: u64) {
   for call in model.calls_with_many_lists(seed) { check_tally(call) }
 }

@@ -31,6 +31,8 @@ test "where the clock starts makes no difference, even at the ends of the Ints" 
   }
 }
 
-test "nor does its unit, even if times are further apart than an Int can say" (seed: u64) {
+test "the unit makes no difference, even if times are further apart than an Int can say" (
+  seed: u64,
+) {
   for call in model.calls_with_many_lists(seed) { check_conversion(call, huge_unit, 0) }
 }
