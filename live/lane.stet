@@ -53,15 +53,12 @@ pub fn Lane.would_jump(self, time: Int, longest_jump: Int) -> Bool {
   @clock != Int.min_value() and i128(time) - @clock > longest_jump
 }
 
-// Whether a stamped time still fits in an Int once it's corrected.
-pub fn Lane.can_correct(self, time: Int) -> Bool { time.checked_sub(@delay) is not none }
-
-// Takes a stamped time, and returns the reading's index.
-pub fn Lane.add(edit self, time: Int) -> Size {
-  proved require time >= @clock and @can_correct(time)
+// Takes a reading's stamped and corrected times, and returns its index.
+pub fn Lane.add(edit self, time: Int, corrected: Int) -> Size {
+  proved require time >= @clock and corrected == time - @delay
 
   @clock = time
-  @times.push_back(time - @delay)
+  @times.push_back(corrected)
   @first_index + @times.size - 1
 }
 

@@ -137,12 +137,12 @@ pub fn LiveMatcher.feed(edit self, list: ListId, time: Int) -> ignorable Size fa
 
   // This comes before the jump, so that promising and feeding again works for any reading that's
   // called too far ahead.
-  if not lane.can_correct(time) { fail :out_of_range(list) }
+  corrected = time.checked_sub(lane.delay) else fail :out_of_range(list)
   if @longest_jump is some(jump) and lane.would_jump(time, jump) {
     fail :too_far_ahead(list, lane.clock)
   }
 
-  lane.add(time)
+  lane.add(time, corrected)
 }
 
 // Promises that a list has no more readings before this time. It may still have some at that time.

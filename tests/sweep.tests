@@ -5,7 +5,7 @@ import ./model { Call, OptionalLists, RequiredLists, Spread }
 fn lanes_of(call: Call) -> List<Lane> {
   (call.required + call.optional).map(times => {
     var lane = Lane()
-    for time in times { _ = lane.add(time) }
+    for time in times { _ = lane.add(time, corrected: time) }
 
     lane
   })
