@@ -116,7 +116,6 @@ fn count_sets(
     if i128(latest) - others[list][next[list]] <= max_spread {
       count += 1
       step_all(edit next)
-      proof taking_keeps_course(others, sets, before, next, max_spread)
       spec sets = sets + [before]
       if not has_items_at(others, next) { break }
       latest = span_of(others, next).latest
@@ -125,11 +124,6 @@ fn count_sets(
       proof skipping_keeps_course(others, sets, before, next, list, max_spread)
       if next[list] == others[list].size { break }
       latest = max(latest, others[list][next[list]])
-    }
-
-    // Items only get later, so the entries that were passed still are.
-    if timeline is some(entries) {
-      proof stays_passed(others, before, next, entries, passed, left_out)
     }
 
     proof fewer_left(others, before, next, others.size)

@@ -58,19 +58,6 @@ spec fn has_passed(
   }
 }
 
-proof fn stays_passed(
-  others: [List<Int>],
-  before: [Size],
-  after: [Size],
-  timeline: [Entry],
-  count: Int,
-  left_out: Int,
-) {
-  require all_ascending(others), has_passed(others, before, timeline, count, left_out)
-  require has_one_from_each(others, after), is_at_or_before(before, after)
-  claim has_passed(others, after, timeline, count, left_out)
-}
-
 // Each list's next item has an entry, and that hasn't been passed.
 proof fn none_is_earlier(
   others: [List<Int>],
@@ -83,18 +70,6 @@ proof fn none_is_earlier(
   require has_passed(others, next, timeline, at, left_out)
   claim at < timeline.size
   claim every list in 0..others.size { timeline[at].time <= others[list][next[list]] }
-}
-
-proof fn taking_keeps_course(
-  lists: [List<Int>],
-  sets: [Picks],
-  before: Picks,
-  after: Picks,
-  max_spread: Int,
-) {
-  require is_on_course(lists, sets, before, max_spread), fits(lists, before, max_spread)
-  require after.size == before.size, every list in 0..after.size { after[list] == before[list] + 1 }
-  claim is_on_course(lists, sets + [before], after, max_spread)
 }
 
 // An item can be skipped if it's too early for all that's left of another list.
