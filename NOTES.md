@@ -19,8 +19,7 @@ Spreads, reach and breaks go by corrected times. So do the clocks and leftovers 
 11. A preview's time depends on what's held now, and not on any backlog that I've already taken.
 12. If a device stamps everything later by some amount, and I add that amount to its delay, I get the same sets, reasons and figures.
 13. Every time that I pass in is as stamped, and so are a leftover's time and the clock in a refusal.
-14. If I give no delays, or no longest jump, that feature costs me no time.
-15. A program that imports the package can be released, even with an empty cache.
+14. A program that imports the package can be released, even with an empty cache.
 
 ## Other rules
 ### Matching
@@ -34,6 +33,5 @@ Spreads, reach and breaks go by corrected times. So do the clocks and leftovers 
 ### A live run
 - A promise that's earlier than its list's clock is accepted, and does nothing.
 - A promise is accepted even if its corrected time wouldn't fit in an Int.
-- A reading or a promise at the least Int leaves its list with no limit on its jump.
 - An optional list's leftover is ready along with the sets up to the same break, since no later reading could change it. Nothing else is ready sooner than rule 8 asks.
 - Each take lists its leftovers as the one call does, list by list with the required lists first.
